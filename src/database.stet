@@ -1,0 +1,35 @@
+// The tables, and where the admin's account is kept.
+import server/db
+import server/idempotency_sql
+import server/members_sql
+import server/session_sql
+
+pub const accounts: members_sql.Accounts = members_sql.Accounts {}
+
+pub type Migrations {}
+
+// At startup the server runs any of these that it hasn't run before. To change a table, add a step
+// at the end, and never edit one that has run.
+pub Migrations is db.Schema {
+  steps = [
+    // Another app has another id, so neither starts on the other's database.
+    db.app_id("e9a2a7b840ac20c8"),
+    idempotency_sql.create_table,
+    members_sql.create_table,
+    session_sql.create_table,
+    db.step(
+      "create_machine",
+      """
+        create table machine (
+          id bigserial primary key,
+          name text not null,
+          daily bigint not null,
+          weekly bigint not null,
+          monthly bigint not null,
+          time_zone text not null,
+          max_silence_seconds bigint not null);
+        create unique index machine_by_name on machine (name)
+        """,
+    ),
+  ]
+}

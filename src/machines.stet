@@ -1,0 +1,32 @@
+// The admin's routes for machines and their policies.
+import error
+import json { Json }
+import sql { Row }
+import server/db { Tx }
+import server/http { Created }
+import server/row_ids { Id }
+import server/verbs { Verbs }
+import ./access { Admin, Machines }
+import ./policy { Policy }
+
+pub fn add_routes(edit router: http.Router<Text>) { router.change("POST /machines", add_machine) }
+
+type MachineName = Text
+  where 1 <= it.size <= 255 and not it.char_list().any(char => char.is_unsafe_to_print()),
+    "must be 1 to 255 bytes of printable text"
+
+data NewMachine is Json, Row { name: MachineName, policy: Policy }
+data Machine is Json, Row { id: Id<Machines>, name: Text, policy: Policy }
+Machine is row_ids.Searchable { skip policy }
+
+fn add_machine(admin: Admin, edit tx: Tx, new: NewMachine) -> Created<Machine> {
+  Policy { daily, weekly, monthly, time_zone, max_silence_seconds } = new.policy
+  added = tx.execute_one<Machine>("""
+    insert into {access.machines_for(admin)}
+      (name, daily, weekly, monthly, time_zone, max_silence_seconds)
+    values ({new.name}, {daily}, {weekly}, {monthly}, {time_zone}, {max_silence_seconds})
+    on conflict do nothing returning *
+    """)
+
+  Created(added else fail error.conflict("Another machine has that name.", code: "name_taken"))
+}

@@ -1,0 +1,38 @@
+import json
+import server/scenarios { anonymous }
+import ./scenes { admin_email, log_in, post_machine, signed_in_admin, two_days, with_server }
+
+with scenarios
+
+test "only the admin adds a machine, and each has its own name" {
+  with_server(() => {
+    expect post_machine(anonymous(), "db1").status() == 401
+    expect log_in(admin_email, "a wrong password").status() == 401
+
+    admin = signed_in_admin()
+    added = post_machine(admin, "db1")
+    expect added.status() == 201 and added.json_at("policy") == json.encode(two_days())
+    expect post_machine(admin, "db1").text_at("code") == "name_taken"
+    expect post_machine(admin, "").status() == 400
+    expect post_machine(admin, "db1\nBcc: eve@example.com").status() == 400
+  })
+}
+
+test "a policy that keeps nothing, or makes no sense, is refused" {
+  with_server(() => {
+    admin = signed_in_admin()
+    good = json.object().put("name", "db1").put("policy", two_days()).finish()
+    for (part, bad) in [
+      (`"daily":2`, `"daily":0`),
+      (`"weekly":0`, `"weekly":-1`),
+      (`"weekly":0,`, ""),
+      ("UTC", "Mars/Olympus"),
+      ("86400", "0"),
+      ("86400", "9223372036854775807"),
+    ] {
+      expect admin.post("/machines", good.replace(part, bad)).status() == 400
+    }
+
+    expect admin.post("/machines", good).status() == 201
+  })
+}

@@ -1,0 +1,33 @@
+// What the scenes share. A scene runs the real server beside an empty database, on a simulated
+// network and a clock that starts on Monday 2027-03-01, just after 09:00 UTC.
+import json
+import server/db { Schema }
+import server/scenarios { Reply, TestClient, anonymous, as_user }
+import server/test_db
+import ./database
+import ./main
+import ./policy { Policy }
+
+pub const admin_email: Str = "admin@example.com"
+pub const admin_password: Str = "a long password"
+
+pub fn with_server(scene: fn()) {
+  settings: [Str] = ["ADMIN_EMAIL={admin_email}", "ADMIN_PASSWORD={admin_password}"]
+  test_db.run(main.main, database.Migrations.steps, settings: settings, scene)
+}
+
+pub fn log_in(email: Str, password: Str) -> Reply {
+  anonymous().post("/login", json.object().put("email", email).put("password", password).finish())
+}
+
+pub fn signed_in_admin() -> TestClient {
+  as_user("admin").with_login(log_in(admin_email, admin_password))
+}
+
+pub fn two_days() -> Policy {
+  Policy { daily: 2, weekly: 0, monthly: 0, time_zone: "UTC", max_silence_seconds: 86_400 }
+}
+
+pub fn post_machine(admin: TestClient, name: Str, wanted: Policy = two_days()) -> Reply {
+  admin.post("/machines", json.object().put("name", name).put("policy", wanted).finish())
+}
