@@ -3,7 +3,6 @@ import json { Json }
 import sql { Row }
 import tzdata
 import zone { Zone }
-import ./buckets { Period }
 
 pub type BucketCount = Int where it >= 0
 
@@ -23,14 +22,6 @@ pub data Policy {
 
 pub Policy is Json
 pub Policy is Row
-
-pub fn Policy.limit(self, period: Period) -> BucketCount {
-  match period {
-    :daily => @daily
-    :weekly => @weekly
-    :monthly => @monthly
-  }
-}
 
 pub fn Policy.zone(self) -> Zone {
   tzdata.load(@time_zone) else panic("a ZoneName names a zone")

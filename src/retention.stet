@@ -2,7 +2,7 @@
 // the history or the policy does.
 import json { Json }
 import time { Date }
-import ./buckets { Period }
+import ./buckets { Period, is_chosen }
 import ./history { History, Snapshot }
 import ./policy { Policy }
 
@@ -21,34 +21,204 @@ fn Reasons.is_empty(self) -> Bool {
 }
 
 fn buckets_of(snapshots: [Snapshot], policy: Policy, period: Period) -> List<Date> {
+  claim result.size == snapshots.size
+  claim every at in 0..snapshots.size {
+    result[at] == period.bucket_of(policy.zone().to_local(snapshots[at].taken_at).date)
+  }
+
   local = policy.zone()
   snapshots.map(snapshot => period.bucket_at(snapshot.taken_at, local))
 }
 
-// Returns the bucket that each snapshot is kept for, if any.
-fn kept_buckets(snapshots: [Snapshot], policy: Policy, period: Period) -> List<Date?> {
-  all = buckets_of(snapshots, policy, period)
-  chosen = buckets.choose(all, policy.limit(period))
+// The bucket that the policy keeps this snapshot for, if any.
+spec fn kept_for(all: [Date], limit: Int, at: Int) -> Date? {
+  if is_chosen(all, limit, at) { all.get(at) } else { none }
+}
+
+fn kept_buckets(all: [Date], limit: Int) -> List<Date?> {
+  claim result.size == all.size
+  claim every at in 0..all.size { result[at] == kept_for(all, limit, at) }
+
+  chosen = buckets.choose(all, limit)
   List.filled_by(all.size, at => if chosen[at] { some(all[at]) } else { none })
 }
 
-pub fn plan(history: History, policy: Policy) -> Plan uses nothing {
-  daily = kept_buckets(history.snapshots, policy, :daily)
-  weekly = kept_buckets(history.snapshots, policy, :weekly)
-  monthly = kept_buckets(history.snapshots, policy, :monthly)
+// Returns the reasons to keep each snapshot, which are empty if it may be deleted.
+fn find_reasons(
+  history: History,
+  daily: [Date?],
+  weekly: [Date?],
+  monthly: [Date?],
+) -> List<Reasons> {
+  spec snapshots = history.snapshots
+  require daily.size == history.snapshots.size,
+    weekly.size == daily.size,
+    monthly.size == daily.size
+  claim result.size == snapshots.size
+  claim every at in 0..result.size {
+    result[at].daily == daily[at]
+      and result[at].weekly == weekly[at]
+      and result[at].monthly == monthly[at]
+  }
+
+  claim keeps_bases(snapshots, result)
+  claim names_survivors(snapshots, result)
 
   // An incremental comes before its base, so one pass follows every chain to its end.
-  var delete = List<Text>(), keep = List<Kept>(), dependents = Map<Text, Text>()
+  var found = List<Reasons>(), dependents = Map<Text, Size>()
   for at, snapshot in history.snapshots {
-    base_of = dependents.get(snapshot.name)
+    invariant found.size == at
+    invariant every done in 0..at {
+      found[done].daily == daily[done]
+        and found[done].weekly == weekly[done]
+        and found[done].monthly == monthly[done]
+    }
+
+    invariant every done in 0..at {
+      if not found[done].is_empty() and snapshots[done].base is some(base) { dependents.has(base) }
+    }
+
+    invariant every base, done in dependents {
+      done < at and not found[done].is_empty() and snapshots[done].base == some(base)
+    }
+
+    invariant keeps_bases(snapshots, found)
+    invariant names_survivors(snapshots, found)
+
+    base_of = dependents.get(snapshot.name).map(dependent => copy history.snapshots[dependent].name)
     reasons = Reasons { daily: daily[at], weekly: weekly[at], monthly: monthly[at], base_of }
-    if reasons.is_empty() {
+    if not reasons.is_empty() and snapshot.base is some(base) { dependents[base] = at }
+    found.push(reasons)
+  }
+
+  found
+}
+
+spec fn keeps_bases(snapshots: [Snapshot], reasons: [Reasons]) -> Bool {
+  reasons.size <= snapshots.size and every base in 0..reasons.size {
+    every dependent in 0..reasons.size {
+      if not reasons[dependent].is_empty()
+          and snapshots[dependent].base == some(snapshots[base].name) {
+        reasons[base].base_of is not none
+      }
+    }
+  }
+}
+
+spec fn names_survivors(snapshots: [Snapshot], reasons: [Reasons]) -> Bool {
+  reasons.size <= snapshots.size and every base in 0..reasons.size {
+    if reasons[base].base_of is some(name) {
+      any dependent in 0..base {
+        snapshots[dependent].name == name
+          and not reasons[dependent].is_empty()
+          and snapshots[dependent].base == some(snapshots[base].name)
+      }
+    }
+  }
+}
+
+fn split(history: History, reasons: [Reasons]) -> Plan {
+  spec snapshots = history.snapshots
+  require reasons.size == history.snapshots.size
+  claim result.delete.size + result.keep.size == snapshots.size
+  claim every at in 0..snapshots.size {
+    result.delete.has(snapshots[at].name) == reasons[at].is_empty()
+  }
+
+  claim every at in 0..snapshots.size {
+    reasons[at].is_empty()
+      or result.keep.has(Kept { name: snapshots[at].name, reasons: reasons[at] })
+  }
+
+  claim every kept in result.keep {
+    any at in 0..snapshots.size {
+      kept.name == snapshots[at].name and kept.reasons == reasons[at] and not reasons[at].is_empty()
+    }
+  }
+
+  var delete = List<Text>(), keep = List<Kept>()
+  for at, snapshot in history.snapshots {
+    invariant delete.size + keep.size == at
+    invariant every other in 0..snapshots.size {
+      delete.has(snapshots[other].name) == (other < at and reasons[other].is_empty())
+    }
+
+    invariant every done in 0..at {
+      reasons[done].is_empty()
+        or keep.has(Kept { name: snapshots[done].name, reasons: reasons[done] })
+    }
+
+    invariant every kept in keep {
+      any done in 0..at {
+        kept.name == snapshots[done].name
+          and kept.reasons == reasons[done]
+          and not reasons[done].is_empty()
+      }
+    }
+
+    if reasons[at].is_empty() {
       delete.push(snapshot.name)
     } else {
-      keep.push(Kept { name: snapshot.name, reasons })
-      if snapshot.base is some(base) { dependents[base] = snapshot.name }
+      keep.push(Kept { name: snapshot.name, reasons: reasons[at] })
     }
   }
 
   Plan { delete, keep }
+}
+
+pub fn plan(history: History, policy: Policy) -> Plan uses nothing {
+  spec snapshots = history.snapshots
+  spec days = buckets_of(snapshots, policy, :daily)
+  spec weeks = buckets_of(snapshots, policy, :weekly)
+  spec months = buckets_of(snapshots, policy, :monthly)
+
+  // The newest snapshot of each bucket that the policy keeps survives.
+  claim every at in 0..snapshots.size {
+    if is_chosen(days, policy.daily, at)
+        or is_chosen(weeks, policy.weekly, at)
+        or is_chosen(months, policy.monthly, at) {
+      not result.delete.has(snapshots[at].name)
+    }
+  }
+
+  // A survivor's base survives. So does that one's base, and so on down the chain.
+  claim every dependent in snapshots {
+    every base in snapshots {
+      if dependent.base == some(base.name) and not result.delete.has(dependent.name) {
+        not result.delete.has(base.name)
+      }
+    }
+  }
+
+  // Whatever the policy, a machine never loses its latest backup.
+  claim if snapshots.first() is some(latest) { not result.delete.has(latest.name) }
+
+  // Each snapshot is on exactly one of the lists, and nothing else is on either.
+  claim result.delete.size + result.keep.size == snapshots.size
+  claim every snapshot in snapshots {
+    result.delete.has(snapshot.name) != result.keep.any(kept => kept.name == snapshot.name)
+  }
+
+  // Nothing is kept without a reason, and each reason is true.
+  claim every kept in result.keep {
+    not kept.reasons.is_empty() and any at in 0..snapshots.size {
+      snapshots[at].name == kept.name
+        and kept.reasons.daily == kept_for(days, policy.daily, at)
+        and kept.reasons.weekly == kept_for(weeks, policy.weekly, at)
+        and kept.reasons.monthly == kept_for(months, policy.monthly, at)
+    }
+  }
+
+  claim every kept in result.keep {
+    if kept.reasons.base_of is some(name) {
+      not result.delete.has(name) and any dependent in snapshots {
+        dependent.name == name and dependent.base == some(kept.name)
+      }
+    }
+  }
+
+  daily = kept_buckets(buckets_of(history.snapshots, policy, :daily), policy.daily)
+  weekly = kept_buckets(buckets_of(history.snapshots, policy, :weekly), policy.weekly)
+  monthly = kept_buckets(buckets_of(history.snapshots, policy, :monthly), policy.monthly)
+  split(history, find_reasons(history, daily, weekly, monthly))
 }
