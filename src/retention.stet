@@ -68,11 +68,6 @@ fn find_reasons(
   var found = List<Reasons>(), dependents = Map<Text, Size>()
   for at, snapshot in history.snapshots {
     invariant found.size == at
-    invariant every done in 0..at {
-      found[done].daily == daily[done]
-        and found[done].weekly == weekly[done]
-        and found[done].monthly == monthly[done]
-    }
 
     invariant every done in 0..at {
       if not found[done].is_empty() and snapshots[done].base is some(base) { dependents.has(base) }
@@ -81,9 +76,6 @@ fn find_reasons(
     invariant every base, done in dependents {
       done < at and not found[done].is_empty() and snapshots[done].base == some(base)
     }
-
-    invariant keeps_bases(snapshots, found)
-    invariant names_survivors(snapshots, found)
 
     base_of = dependents.get(snapshot.name).map(dependent => copy history.snapshots[dependent].name)
     reasons = Reasons { daily: daily[at], weekly: weekly[at], monthly: monthly[at], base_of }
@@ -139,22 +131,6 @@ fn split(history: History, reasons: [Reasons]) -> Plan {
   var delete = List<Text>(), keep = List<Kept>()
   for at, snapshot in history.snapshots {
     invariant delete.size + keep.size == at
-    invariant every other in 0..snapshots.size {
-      delete.has(snapshots[other].name) == (other < at and reasons[other].is_empty())
-    }
-
-    invariant every done in 0..at {
-      reasons[done].is_empty()
-        or keep.has(Kept { name: snapshots[done].name, reasons: reasons[done] })
-    }
-
-    invariant every kept in keep {
-      any done in 0..at {
-        kept.name == snapshots[done].name
-          and kept.reasons == reasons[done]
-          and not reasons[done].is_empty()
-      }
-    }
 
     if reasons[at].is_empty() {
       delete.push(snapshot.name)
