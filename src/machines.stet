@@ -2,14 +2,20 @@
 import error
 import json { Json }
 import sql { Row }
-import server/db { Tx }
+import server/db { Page, Tx }
 import server/http { Created }
+import server/owned
 import server/row_ids { Id }
 import server/verbs { Verbs }
 import ./access { Admin, Machines }
 import ./policy { Policy }
 
-pub fn add_routes(edit router: http.Router<Text>) { router.change("POST /machines", add_machine) }
+pub fn add_routes(edit router: http.Router<Text>) {
+  router.change("POST /machines", add_machine)
+  router.read("GET /machines", list_machines)
+  router.query("GET /machines/:id", show_machine)
+  router.change("PUT /machines/:id/policy", set_policy)
+}
 
 type MachineName = Text
   where 1 <= it.size <= 255 and not it.char_list().any(char => char.is_unsafe_to_print()),
@@ -29,4 +35,19 @@ fn add_machine(admin: Admin, edit tx: Tx, new: NewMachine) -> Created<Machine> {
     """)
 
   Created(added else fail error.conflict("Another machine has that name.", code: "name_taken"))
+}
+
+fn list_machines(admin: Admin, paging: owned.Wanted<100>) -> Page<Machine> {
+  db.page<Machine>(access.machines_for(admin), "id", paging.page())
+}
+
+fn show_machine(admin: Admin, edit tx: Tx, id: Id<Machines>) -> Machine {
+  error.found(tx.find<Machine>(access.machines_for(admin), id))
+}
+
+fn set_policy(admin: Admin, edit tx: Tx, id: Id<Machines>, wanted: Policy) -> Machine {
+  machine = error.found(tx.find_for_update<Machine>(access.machines_for(admin), id))
+  changed = Machine { ..copy machine, policy: wanted }
+  tx.save(access.machines_for(admin), machine, changed)
+  changed
 }

@@ -36,3 +36,21 @@ test "a policy that keeps nothing, or makes no sense, is refused" {
     expect admin.post("/machines", good).status() == 201
   })
 }
+
+test "a new policy replaces that machine's, and no other's" {
+  with_server(() => {
+    admin = signed_in_admin()
+    (first, second) =
+      (post_machine(admin, "db1").int_at("id"), post_machine(admin, "db2").int_at("id"))
+    wanted = json.encode(Policy { ..two_days(), monthly: 12, time_zone: "Asia/Tokyo" })
+    expect admin.put("/machines/{first}/policy", wanted).status() == 200
+    expect admin.put("/machines/{first}/policy", wanted).status() == 200
+    expect admin.put("/machines/{first}/policy", wanted.replace("Tokyo", "Oz")).status() == 400
+    expect admin.put("/machines/{second + 1}/policy", wanted).status() == 404
+
+    expect admin.get("/machines/{first}").json_at("policy") == wanted
+    listed = admin.get("/machines")
+    expect listed.int_at("items.size") == 2
+    expect listed.json_at("items.1.policy") == json.encode(two_days())
+  })
+}
