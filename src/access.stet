@@ -1,10 +1,11 @@
 // Who is calling, and which rows they may reach. A statement takes each table from one of these
 // functions, so a handler can't forget whose rows they are.
 import sql
+import server/api_keys_sql
 import server/auth
-import server/http { Staff }
+import server/http { SignedIn, Staff }
 import server/members_sql
-import server/row_ids
+import server/row_ids { Id }
 import server/tables
 import ./database { accounts }
 
@@ -12,10 +13,24 @@ import ./database { accounts }
 
 pub const admin_role = 1
 pub type Admin = Staff<Text>
+pub type Agent = SignedIn<Text>
 
+// An agent has a key, and the admin has a session.
 pub fn sign_in(request: http.SignInRequest) -> auth.SignIn<Text> {
-  members_sql.identify_caller(request, accounts)
+  by_key = api_keys_sql.by_api_key(request.bearer(), members_sql.account_of)
+  if by_key is :unknown { members_sql.identify_caller(request, accounts) } else { by_key }
 }
+
+// A machine whose rows the caller may reach. An agent gets the one that its key belongs to.
+pub check OneMachine { pub readonly id: Id<Machines> }
+
+pub fn own_machine(agent: Agent) -> OneMachine { machine_of_device(api_keys_sql.device_of(agent)) }
+
+fn machine_of_device(device: Str) -> OneMachine {
+  OneMachine { id: Id<Machines>(device.to_int() else panic("a key's device is a machine's id")) }
+}
+
+pub fn any_machine(_: Admin, id: Id<Machines>) -> OneMachine { OneMachine { id } }
 
 // ## Tables
 
@@ -27,4 +42,19 @@ pub Machines is row_ids.Table {
   fn column() -> row_ids.Column { Machines.whole().ids_in("id") }
 }
 
+pub type Snapshots {}
+
+Snapshots is tables.Shared {
+  name = "snapshot"
+  fixed = ["machine_id"]
+}
+
 pub fn machines_for(_: Admin) -> sql.Writable<Machines, sql.Everyone> { Machines.rows() }
+
+pub fn OneMachine.row(self) -> sql.Writable<Machines, sql.Everyone> {
+  Machines.rows().where("id = {@id}")
+}
+
+pub fn OneMachine.snapshots(self) -> sql.Writable<Snapshots, sql.Everyone> {
+  Snapshots.rows().restrict_to("machine_id = {@id}")
+}

@@ -1,4 +1,5 @@
 // The tables, and where the admin's account is kept.
+import server/api_keys_sql
 import server/db
 import server/idempotency_sql
 import server/members_sql
@@ -29,6 +30,23 @@ pub Migrations is db.Schema {
           time_zone text not null,
           max_silence_seconds bigint not null);
         create unique index machine_by_name on machine (name)
+        """,
+    ),
+    api_keys_sql.create_table,
+
+    // The foreign key on `base` keeps a snapshot on record while any other builds on it.
+    db.step(
+      "create_snapshot",
+      """
+        create table snapshot (
+          id bigserial primary key,
+          machine_id bigint not null references machine,
+          name text not null,
+          taken_at timestamptz not null,
+          base text,
+          unique (machine_id, name),
+          foreign key (machine_id, base) references snapshot (machine_id, name));
+        create index snapshot_by_base on snapshot (machine_id, base)
         """,
     ),
   ]

@@ -14,10 +14,14 @@ import ./access
 import ./admin
 import ./database
 import ./machines
+import ./agent_keys
+import ./snapshots
 
 fn add_routes(edit router: http.Router<Text>) {
   admin.add_routes(edit router)
   machines.add_routes(edit router)
+  agent_keys.add_routes(edit router)
+  snapshots.add_routes(edit router)
   router.health("/healthz", () => true)
 }
 

@@ -31,3 +31,18 @@ pub fn two_days() -> Policy {
 pub fn post_machine(admin: TestClient, name: Str, wanted: Policy = two_days()) -> Reply {
   admin.post("/machines", json.object().put("name", name).put("policy", wanted).finish())
 }
+
+pub data TestMachine { id: Int, agent: TestClient }
+
+pub fn agent_with_key(name: Str, key: Str) -> TestClient {
+  as_user(name).with_header("authorization", "Bearer {key}")
+}
+
+// Adds a machine, and signs its agent in.
+pub fn enroll(admin: TestClient, name: Str, wanted: Policy = two_days()) -> TestMachine {
+  id = post_machine(admin, name, wanted).int_at("id")
+  TestMachine {
+    id,
+    agent: agent_with_key(name, admin.post("/machines/{id}/key", "").text_at("key")),
+  }
+}

@@ -1,0 +1,48 @@
+// Each machine's agent signs in with a key of its own.
+import error
+import server/account
+import server/api_keys_sql
+import server/auth
+import server/http { MaybeStaff, Request, Response }
+import server/idempotency_sql
+import server/members
+import server/row_ids { Id }
+import server/verbs { Verbs }
+import ./access { Machines }
+import ./database { accounts }
+
+pub fn add_routes(edit router: http.Router<Text>) {
+  router.with(members.slow, group => group.write("POST /machines/:id/key", replace_key))
+}
+
+// A key outlasts the session that made it, so a session that's older than this needs the password.
+const password_grace = 10m
+
+fn replace_key(user: MaybeStaff<Text>, request: Request, id: Id<Machines>) -> Response {
+  admin = user.staff else fail error.forbidden()
+  caller = user.caller
+  members.confirm_caller(
+    request,
+    caller,
+    account.password_if_sent(request),
+    accounts,
+    password_grace,
+  )
+  idempotency_sql.write(request, caller, tx => {
+    _ = error.found(
+      tx.one<Int>("select id from {access.machines_for(admin)} where id = {id} for update")
+    )
+    api_keys_sql.revoke_device_keys(edit tx, "{id}")
+    token = auth.new_prefixed_token("agent_")
+    options = api_keys_sql.Options { sessions: accounts.sessions() }
+    _ = api_keys_sql.add(
+      edit tx,
+      caller,
+      "agent",
+      token,
+      options,
+      api_keys_sql.device_key_rights("{id}"),
+    )
+    http.json_with_token(201, "key", token)
+  })
+}

@@ -1,0 +1,56 @@
+import json
+import server/scenarios { anonymous, count_writes_containing, move_clock }
+import ./scenes {
+  admin_password, agent_with_key, enroll, post_machine, signed_in_admin, with_server,
+}
+
+with scenarios
+
+test "a key works on the agent's routes, and on no others" {
+  with_server(() => {
+    admin = signed_in_admin()
+    db1 = enroll(admin, "db1")
+    expect db1.agent.get("/plan").body.trim() == `{"delete":[],"keep":[]}`
+    expect admin.get("/machines/{db1.id}/plan").body == db1.agent.get("/plan").body
+    expect admin.get("/machines/{db1.id + 1}/plan").status() == 404
+    expect admin.post("/machines/{db1.id + 1}/key", "").status() == 404
+
+    for other in [anonymous(), admin, agent_with_key("eve", "agent_0123456789abcdef")] {
+      expect other.get("/plan").status() == 401
+    }
+
+    for path in ["/machines", "/machines/{db1.id}", "/machines/{db1.id}/plan"] {
+      expect db1.agent.get(path).status() == 401
+    }
+
+    expect post_machine(db1.agent, "db2").status() == 401
+    expect db1.agent.post("/machines/{db1.id}/key", "").status() == 401
+    expect db1.agent.put("/machines/{db1.id}/policy", json.encode(scenes.two_days())).status()
+      == 401
+  })
+}
+
+test "a new key ends that machine's old one, and isn't stored" {
+  with_server(() => {
+    admin = signed_in_admin()
+    (db1, db2) = (enroll(admin, "db1"), enroll(admin, "db2"))
+    key = admin.post("/machines/{db1.id}/key", "").text_at("key")
+    expect agent_with_key("db1", key).get("/plan").status() == 200
+    expect db1.agent.get("/plan").status() == 401
+    expect db2.agent.get("/plan").status() == 200
+    expect count_writes_containing(key) == 0 and count_writes_containing("db2") > 0
+  })
+}
+
+test "an old session needs the password to make a key" {
+  with_server(() => {
+    admin = signed_in_admin()
+    db1 = enroll(admin, "db1")
+    move_clock(11m)
+    expect admin.post("/machines/{db1.id}/key", "").status() == 403
+    expect db1.agent.get("/plan").status() == 200
+
+    password = json.object().put("password", admin_password).finish()
+    expect admin.post("/machines/{db1.id}/key", password).status() == 201
+  })
+}
