@@ -3,6 +3,7 @@
 import sql
 import server/api_keys_sql
 import server/auth
+import server/db { Tx }
 import server/http { SignedIn, Staff }
 import server/members_sql
 import server/row_ids { Id }
@@ -25,6 +26,11 @@ pub fn sign_in(request: http.SignInRequest) -> auth.SignIn<Text> {
 pub check OneMachine { pub readonly id: Id<Machines> }
 
 pub fn own_machine(agent: Agent) -> OneMachine { machine_of_device(api_keys_sql.device_of(agent)) }
+
+// Revoking the agent's key waits until `tx` has ended.
+pub fn lock_own_machine(edit tx: Tx, agent: Agent) -> OneMachine {
+  machine_of_device(api_keys_sql.lock_device(edit tx, agent))
+}
 
 fn machine_of_device(device: Str) -> OneMachine {
   OneMachine { id: Id<Machines>(device.to_int() else panic("a key's device is a machine's id")) }

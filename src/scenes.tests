@@ -1,12 +1,15 @@
 // What the scenes share. A scene runs the real server beside an empty database, on a simulated
 // network and a clock that starts on Monday 2027-03-01, just after 09:00 UTC.
 import json
+import time
 import server/db { Schema }
 import server/scenarios { Reply, TestClient, anonymous, as_user }
 import server/test_db
 import ./database
 import ./main
 import ./policy { Policy }
+import ./reports { Report, SnapshotName, Taken }
+import ./retention { Plan }
 
 pub const admin_email: Str = "admin@example.com"
 pub const admin_password: Str = "a long password"
@@ -46,3 +49,19 @@ pub fn enroll(admin: TestClient, name: Str, wanted: Policy = two_days()) -> Test
     agent: agent_with_key(name, admin.post("/machines/{id}/key", "").text_at("key")),
   }
 }
+
+pub fn taken(name: SnapshotName, moment: Str, base: SnapshotName? = none) -> Taken {
+  Taken { name, taken_at: time.parse(moment) else panic("not a time"), base }
+}
+
+pub fn TestMachine.report(
+  self,
+  take snapshots: List<Taken>,
+  take deleted: List<SnapshotName> = [],
+) -> Reply {
+  @agent.post("/reports", json.encode(Report { snapshots, deleted }))
+}
+
+pub fn TestMachine.plan(self) -> Plan { json.decode<Plan>(@agent.get("/plan").body) }
+
+pub fn TestMachine.kept(self) -> List<Text> { @plan().keep.map(kept => copy kept.name) }

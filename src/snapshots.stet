@@ -1,5 +1,6 @@
 // The routes for a machine's snapshots.
 import error
+import sql { Row }
 import server/db { Tx }
 import server/http
 import server/row_ids { Id }
@@ -7,14 +8,37 @@ import server/verbs { Verbs }
 import ./access { Admin, Agent, Machines, OneMachine }
 import ./history { History, Snapshot }
 import ./policy { Policy }
+import ./reports { Refusal, Report }
 import ./retention { Plan }
 
 pub fn add_routes(edit router: http.Router<Text>) {
-  router.with(http.Options { caller_kinds: ["device"] }, agents => {
-    agents.read("GET /plan", show_own_plan)
+  // These have room for the largest report, and for a machine that's full.
+  router.with(http.Options { cpu: 5s }, slow => {
+    slow.read("GET /machines/:id/plan", show_any_plan)
+    slow.with(http.Options { caller_kinds: ["device"], max_body: 8 << 20 }, agents => {
+      agents.change("POST /reports", save_report)
+      agents.read("GET /plan", show_own_plan)
+    })
   })
+}
 
-  router.read("GET /machines/:id/plan", show_any_plan)
+data NewRow is Row { machine_id: Id<Machines>, snapshot: Snapshot }
+
+fn save_report(agent: Agent, edit tx: Tx, report: Report) {
+  machine = access.lock_own_machine(edit tx, agent)
+  known = read_history(edit tx, machine)
+  added = report.check(known, Clock.now()) catch refusal { fail explain(refusal) }
+  rows = added.map(snapshot => NewRow { machine_id: machine.id, snapshot })
+  _ = tx.insert_all(machine.snapshots(), rows)
+  tx.execute("delete from {machine.snapshots()} where name = any({report.deleted})")
+}
+
+fn explain(refusal: Refusal) -> error.Error {
+  problem = refusal.problem
+  error.with_field(
+    error.new(problem.status, "{problem.explanation}", code: "{problem}"),
+    refusal.field,
+  )
 }
 
 fn show_own_plan(agent: Agent) -> Plan { read_plan(access.own_machine(agent)) }

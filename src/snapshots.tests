@@ -1,0 +1,154 @@
+import json
+import tasks
+import server/scenarios { day, kill, move_clock, start }
+import ./reports { Taken }
+import ./scenes { enroll, signed_in_admin, taken, two_days, with_server }
+
+with scenarios
+
+fn two_chains() -> List<Taken> {
+  [
+    taken("full-1", "2027-02-24T02:00:00Z"),
+    taken("inc-1", "2027-02-25T02:00:00Z", "full-1"),
+    taken("full-2", "2027-02-26T02:00:00Z"),
+    taken("inc-2", "2027-02-27T02:00:00Z", "full-2"),
+    taken("inc-3", "2027-02-28T02:00:00Z", "inc-2"),
+  ]
+}
+
+test "an agent reports, asks, deletes and reports again" {
+  with_server(() => {
+    db1 = enroll(signed_in_admin(), "db1")
+    expect db1.report(two_chains()).status() == 204
+    plan = db1.agent.get("/plan")
+    expect plan.json_at("delete") == `["inc-1","full-1"]`
+    expect plan.json_at("keep.0") == `{"name":"inc-3","reasons":{"daily":"2027-02-28"}}`
+    expect plan.json_at("keep.1.reasons") == `{"daily":"2027-02-27","base_of":"inc-3"}`
+    expect plan.json_at("keep.2") == `{"name":"full-2","reasons":{"base_of":"inc-2"}}`
+
+    refused = db1.report([taken("full-3", "2027-03-01T02:00:00Z")], ["full-1"])
+    expect refused.status() == 409 and refused.text_at("code") == "still_needed"
+    expect refused.text_at("field") == "deleted[0]"
+    expect db1.agent.get("/plan").body == plan.body
+
+    expect db1.report([], ["full-1", "inc-1"]).status() == 204
+    expect db1.plan().delete == [] and db1.kept() == ["inc-3", "inc-2", "full-2"]
+  })
+}
+
+test "the list is the same after a restart and a year without reports" {
+  with_server(() => {
+    db1 = enroll(signed_in_admin(), "db1")
+    _ = db1.report(two_chains())
+    first = db1.plan()
+    expect db1.plan() == first and first.delete.size == 2
+    kill()
+    move_clock(day * 365)
+    start([])
+    expect db1.plan() == first
+  })
+}
+
+test "a new incremental takes its chain off the list" {
+  with_server(() => {
+    db1 = enroll(signed_in_admin(), "db1")
+    _ = db1.report(two_chains())
+    expect db1.plan().delete == ["inc-1", "full-1"]
+    _ = db1.report([taken("inc-4", "2027-03-01T02:00:00Z", "inc-1")])
+    expect db1.plan().delete == []
+  })
+}
+
+test "a snapshot that was lost gives its place to the next newest" {
+  with_server(() => {
+    db1 = enroll(signed_in_admin(), "db1")
+    _ = db1.report(two_chains())
+    expect db1.report([], ["inc-3"]).status() == 204
+    expect db1.plan().keep[1].reasons.daily is not none and db1.kept() == ["inc-2", "full-2"]
+  })
+}
+
+test "of snapshots with the same time, the one that was reported last is the newest" {
+  with_server(() => {
+    db1 = enroll(signed_in_admin(), "db1")
+    noon = "2027-02-28T12:00:00Z"
+    _ = db1.report([taken("z", noon), taken("m", noon), taken("a", noon, "z")])
+    expect db1.kept() == ["a", "z"]
+    _ = db1.report([taken("b", noon), taken("z", noon)])
+    expect db1.plan().delete == ["a", "m", "z"]
+  })
+}
+
+test "buckets follow the policy's time zone, whatever offset the agent writes" {
+  with_server(() => {
+    admin = signed_in_admin()
+    db1 = enroll(admin, "db1")
+    body = `{"snapshots":[{"name":"a","taken_at":"2027-02-27T23:00:00.123456789+09:00"},{"name":"b","taken_at":"2027-02-28T01:00:00+09:00"}]}`
+    for _ in 0..2 { expect db1.agent.post("/reports", body).status() == 204 }
+    expect db1.plan().delete == ["a"]
+
+    in_tokyo = Policy { ..two_days(), time_zone: "Asia/Tokyo" }
+    _ = admin.put("/machines/{db1.id}/policy", json.encode(in_tokyo))
+    expect db1.plan().delete == []
+  })
+}
+
+test "a misspelled base isn't taken for a full snapshot" {
+  with_server(() => {
+    db1 = enroll(signed_in_admin(), "db1")
+    body = `{"snapshots":[{"name":"b","taken_at":"2027-02-28T01:00:00Z","parent":"a"}]}`
+    expect db1.agent.post("/reports", body).status() == 400
+  })
+}
+
+test "machines that use the same names are kept apart" {
+  with_server(() => {
+    admin = signed_in_admin()
+    (db1, db2) = (enroll(admin, "db1"), enroll(admin, "db2"))
+    _ = db1.report(two_chains())
+    before = db1.plan()
+    expect db2.kept() == []
+    expect db2.report([taken("x", "2027-03-01T02:00:00Z", "inc-1")]).text_at("code")
+      == "unknown_base"
+    expect db2.report([taken("inc-3", "2027-03-01T02:00:00Z")], ["inc-1"]).status() == 204
+    expect db2.kept() == ["inc-3"] and db1.plan() == before
+    expect admin.get("/machines/{db2.id}/plan").body == db2.agent.get("/plan").body
+  })
+}
+
+test "when a base is deleted and built on at once, only one of the reports is taken" {
+  with_server(() => {
+    db1 = enroll(signed_in_admin(), "db1")
+    _ = db1.report([taken("full", "2027-02-27T02:00:00Z")])
+    (deleting, building) = simulate(only: [], () => {
+      tasks.all(
+        () => db1.report([], ["full"]),
+        () => db1.report([taken("inc", "2027-02-28T02:00:00Z", "full")]),
+      )
+    })
+
+    if building.status() == 204 {
+      expect deleting.text_at("code") == "still_needed" and db1.kept() == ["inc", "full"]
+    } else {
+      expect building.text_at("code") == "unknown_base"
+      expect deleting.status() == 204 and db1.kept() == []
+    }
+  })
+}
+
+test "a report is saved whole or not at all, and can be sent again, whatever fails" {
+  set_time_limit(120s)
+  with_server(() => {
+    db1 = enroll(signed_in_admin(), "db1")
+    _ = db1.report([taken("old", "2027-01-01T02:00:00Z")])
+    reply = simulate(() => db1.report(two_chains(), ["old"]))
+    after = db1.plan()
+    expect db1.report(two_chains(), ["old"]).status() == 204
+    saved = db1.plan()
+    expect saved.delete == ["inc-1", "full-1"] and saved.keep.size == 3
+    expect after == saved
+      or (reply.end is not :status(204)
+        and after.delete == []
+        and after.keep.map(kept => copy kept.name) == ["old"])
+  })
+}
