@@ -10,6 +10,7 @@ import server/row_ids { Id }
 import server/verbs { Verbs }
 import ./access { Machines }
 import ./database { accounts }
+import ./machines
 
 pub fn add_routes(edit router: http.Router<Text>) {
   router.with(members.slow, group => group.write("POST /machines/:id/key", replace_key))
@@ -29,9 +30,7 @@ fn replace_key(user: MaybeStaff<Text>, request: Request, id: Id<Machines>) -> Re
     password_grace,
   )
   idempotency_sql.write(request, caller, tx => {
-    _ = error.found(
-      tx.one<Int>("select id from {access.machines_for(admin)} where id = {id} for update")
-    )
+    _ = machines.lock_active(edit tx, admin, id)
     api_keys_sql.revoke_device_keys(edit tx, "{id}")
     token = auth.new_prefixed_token("agent_")
     options = api_keys_sql.Options { sessions: accounts.sessions() }

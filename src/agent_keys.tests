@@ -1,4 +1,5 @@
 import json
+import tasks
 import server/scenarios { anonymous, count_writes_containing, move_clock }
 import ./scenes {
   admin_password, agent_with_key, enroll, post_machine, signed_in_admin, with_server,
@@ -52,5 +53,48 @@ test "an old session needs the password to make a key" {
 
     password = json.object().put("password", admin_password).finish()
     expect admin.post("/machines/{db1.id}/key", password).status() == 201
+  })
+}
+
+test "retiring a machine ends its key for good, and frees its name" {
+  with_server(() => {
+    admin = signed_in_admin()
+    (db1, db2) = (enroll(admin, "db1"), enroll(admin, "db2"))
+    _ = db1.report([scenes.taken("full", "2027-02-28T02:00:00Z")])
+    expect db1.agent.post("/machines/{db2.id}/retire", "").status() == 401
+    expect admin.post("/machines/{db2.id + 1}/retire", "").status() == 404
+    for _ in 0..2 {
+      expect admin.post("/machines/{db1.id}/retire", "").status() == 204
+    }
+
+    expect db1.agent.get("/plan").status() == 401 and db1.report([], ["full"]).status() == 401
+    expect admin.post("/machines/{db1.id}/key", "").text_at("code") == "retired"
+    expect admin.get("/machines/{db1.id}/plan").text_at("keep.0.name") == "full"
+    expect db2.report([]).status() == 204
+    expect enroll(admin, "db1").kept() == []
+  })
+}
+
+test "a key that's made while its machine is being retired doesn't work" {
+  with_server(() => {
+    admin = signed_in_admin()
+    db1 = enroll(admin, "db1")
+    (issued, retired, reported) = simulate(only: [], () => {
+      tasks.all(
+        () => admin.post("/machines/{db1.id}/key", ""),
+        () => admin.post("/machines/{db1.id}/retire", ""),
+        () => db1.report([scenes.taken("full", "2027-02-28T02:00:00Z")]),
+      )
+    })
+
+    expect retired.status() == 204 and db1.agent.get("/plan").status() == 401
+    if issued.status() == 201 {
+      expect agent_with_key("db1", issued.text_at("key")).get("/plan").status() == 401
+    } else {
+      expect issued.text_at("code") == "retired"
+    }
+
+    kept = admin.get("/machines/{db1.id}/plan").int_at("keep.size")
+    expect (reported.status(), kept) is (204, 1) | (401, 0)
   })
 }

@@ -49,5 +49,13 @@ pub Migrations is db.Schema {
         create index snapshot_by_base on snapshot (machine_id, base)
         """,
     ),
+    db.step(
+      "retire_machines",
+      """
+        alter table machine add column retired_at timestamptz;
+        drop index machine_by_name;
+        create unique index machine_by_name on machine (name) where retired_at is null
+        """,
+    ),
   ]
 }

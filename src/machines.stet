@@ -2,6 +2,7 @@
 import error
 import json { Json }
 import sql { Row }
+import server/api_keys_sql
 import server/db { Page, Tx }
 import server/http { Created }
 import server/owned
@@ -15,15 +16,16 @@ pub fn add_routes(edit router: http.Router<Text>) {
   router.read("GET /machines", list_machines)
   router.query("GET /machines/:id", show_machine)
   router.change("PUT /machines/:id/policy", set_policy)
+  router.change("POST /machines/:id/retire", retire)
 }
 
 type MachineName = Text
   where 1 <= it.size <= 255 and not it.char_list().any(char => char.is_unsafe_to_print()),
     "must be 1 to 255 bytes of printable text"
 
-data NewMachine is Json, Row { name: MachineName, policy: Policy }
-data Machine is Json, Row { id: Id<Machines>, name: Text, policy: Policy }
-Machine is row_ids.Searchable { skip policy }
+data NewMachine is Json { name: MachineName, policy: Policy }
+pub data Machine is Json, Row { id: Id<Machines>, name: Text, policy: Policy, retired_at: Moment? }
+pub Machine is row_ids.Searchable { skip policy }
 
 fn add_machine(admin: Admin, edit tx: Tx, new: NewMachine) -> Created<Machine> {
   Policy { daily, weekly, monthly, time_zone, max_silence_seconds } = new.policy
@@ -46,8 +48,23 @@ fn show_machine(admin: Admin, edit tx: Tx, id: Id<Machines>) -> Machine {
 }
 
 fn set_policy(admin: Admin, edit tx: Tx, id: Id<Machines>, wanted: Policy) -> Machine {
-  machine = error.found(tx.find_for_update<Machine>(access.machines_for(admin), id))
+  machine = lock_active(edit tx, admin, id)
   changed = Machine { ..copy machine, policy: wanted }
   tx.save(access.machines_for(admin), machine, changed)
   changed
+}
+
+// Its snapshots stay on record, so that the admin can see what's left in storage.
+fn retire(admin: Admin, edit tx: Tx, id: Id<Machines>) {
+  tx.must_change("""
+    update {access.machines_for(admin)} set retired_at = coalesce(retired_at, now()) where id = {id}
+    """)
+
+  api_keys_sql.revoke_device_keys(edit tx, "{id}")
+}
+
+pub fn lock_active(edit tx: Tx, admin: Admin, id: Id<Machines>) -> Machine {
+  machine = error.found(tx.find_for_update<Machine>(access.machines_for(admin), id))
+  if machine.retired_at is none { return machine }
+  fail error.conflict("That machine has been retired.", code: "retired")
 }
