@@ -5,6 +5,7 @@ import server/api_keys_sql
 import server/auth
 import server/db { Tx }
 import server/http { SignedIn, Staff }
+import server/jobs_sql
 import server/members_sql
 import server/row_ids { Id }
 import server/tables
@@ -25,18 +26,21 @@ pub fn sign_in(request: http.SignInRequest) -> auth.SignIn<Text> {
 // A machine whose rows the caller may reach. An agent gets the one that its key belongs to.
 pub check OneMachine { pub readonly id: Id<Machines> }
 
-pub fn own_machine(agent: Agent) -> OneMachine { machine_of_device(api_keys_sql.device_of(agent)) }
+pub fn own_machine(agent: Agent) -> OneMachine { machine_with_id(api_keys_sql.device_of(agent)) }
 
 // Revoking the agent's key waits until `tx` has ended.
 pub fn lock_own_machine(edit tx: Tx, agent: Agent) -> OneMachine {
-  machine_of_device(api_keys_sql.lock_device(edit tx, agent))
+  machine_with_id(api_keys_sql.lock_device(edit tx, agent))
 }
 
-fn machine_of_device(device: Str) -> OneMachine {
-  OneMachine { id: Id<Machines>(device.to_int() else panic("a key's device is a machine's id")) }
+fn machine_with_id(id: Str) -> OneMachine {
+  OneMachine { id: Id<Machines>(id.to_int() else panic("keys and jobs name a machine by its id")) }
 }
 
 pub fn any_machine(_: Admin, id: Id<Machines>) -> OneMachine { OneMachine { id } }
+
+// This needs no caller, so package.stet lets only silence.stet use it.
+pub fn machine_for_job(id: Str) -> OneMachine { machine_with_id(id) }
 
 // ## Tables
 
@@ -63,4 +67,8 @@ pub fn OneMachine.row(self) -> sql.Writable<Machines, sql.Everyone> {
 
 pub fn OneMachine.snapshots(self) -> sql.Writable<Snapshots, sql.Everyone> {
   Snapshots.rows().restrict_to("machine_id = {@id}")
+}
+
+pub fn alert_times() -> jobs_sql.Times<Machines, tables.Nobody> {
+  jobs_sql.times(Machines.whole(), "alert_at", key: "id")
 }

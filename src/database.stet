@@ -2,6 +2,7 @@
 import server/api_keys_sql
 import server/db
 import server/idempotency_sql
+import server/jobs_sql
 import server/members_sql
 import server/session_sql
 
@@ -55,6 +56,18 @@ pub Migrations is db.Schema {
         alter table machine add column retired_at timestamptz;
         drop index machine_by_name;
         create unique index machine_by_name on machine (name) where retired_at is null
+        """,
+    ),
+    jobs_sql.create_calls_table,
+    db.step(
+      "watch_for_silence",
+      """
+        alter table machine
+          add column added_at timestamptz not null default now(),
+          add column last_report_at timestamptz,
+          add column alert_at timestamptz,
+          add constraint retired_is_unwatched check (retired_at is null or alert_at is null);
+        create index machine_by_alert on machine (alert_at, id) where alert_at is not null
         """,
     ),
   ]

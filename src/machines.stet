@@ -10,6 +10,7 @@ import server/row_ids { Id }
 import server/verbs { Verbs }
 import ./access { Admin, Machines }
 import ./policy { Policy }
+import ./silence
 
 pub fn add_routes(edit router: http.Router<Text>) {
   router.change("POST /machines", add_machine)
@@ -24,7 +25,15 @@ type MachineName = Text
     "must be 1 to 255 bytes of printable text"
 
 data NewMachine is Json { name: MachineName, policy: Policy }
-pub data Machine is Json, Row { id: Id<Machines>, name: Text, policy: Policy, retired_at: Moment? }
+
+pub data Machine is Json, Row {
+  id: Id<Machines>,
+  name: Text,
+  policy: Policy,
+  last_report_at: Moment?,
+  retired_at: Moment?,
+}
+
 pub Machine is row_ids.Searchable { skip policy }
 
 fn add_machine(admin: Admin, edit tx: Tx, new: NewMachine) -> Created<Machine> {
@@ -35,8 +44,10 @@ fn add_machine(admin: Admin, edit tx: Tx, new: NewMachine) -> Created<Machine> {
     values ({new.name}, {daily}, {weekly}, {monthly}, {time_zone}, {max_silence_seconds})
     on conflict do nothing returning *
     """)
+    else fail error.conflict("Another machine has that name.", code: "name_taken")
 
-  Created(added else fail error.conflict("Another machine has that name.", code: "name_taken"))
+  silence.start_watching(edit tx, access.any_machine(admin, added.id))
+  Created(added)
 }
 
 fn list_machines(admin: Admin, paging: owned.Wanted<100>) -> Page<Machine> {
@@ -51,13 +62,15 @@ fn set_policy(admin: Admin, edit tx: Tx, id: Id<Machines>, wanted: Policy) -> Ma
   machine = lock_active(edit tx, admin, id)
   changed = Machine { ..copy machine, policy: wanted }
   tx.save(access.machines_for(admin), machine, changed)
+  silence.note_new_policy(edit tx, access.any_machine(admin, id))
   changed
 }
 
 // Its snapshots stay on record, so that the admin can see what's left in storage.
 fn retire(admin: Admin, edit tx: Tx, id: Id<Machines>) {
   tx.must_change("""
-    update {access.machines_for(admin)} set retired_at = coalesce(retired_at, now()) where id = {id}
+    update {access.machines_for(admin)} set retired_at = coalesce(retired_at, now()), alert_at = null
+    where id = {id}
     """)
 
   api_keys_sql.revoke_device_keys(edit tx, "{id}")

@@ -12,16 +12,22 @@ import server/session
 import server/session_sql
 import ./access
 import ./admin
+import ./alerts { Mailer }
 import ./database
 import ./machines
 import ./agent_keys
+import ./silence
 import ./snapshots
 
-fn add_routes(edit router: http.Router<Text>) {
+fn add_routes(edit router: http.Router<Text>, mailer: Mailer) {
+  from mailer
+
   admin.add_routes(edit router)
   machines.add_routes(edit router)
   agent_keys.add_routes(edit router)
   snapshots.add_routes(edit router)
+  router.background(silence.watch)
+  router.background(() => mailer.send_alerts())
   router.health("/healthz", () => true)
 }
 
@@ -34,6 +40,7 @@ fn main() {
 
   // Check the settings first, since a migration can't be undone.
   http_config.validate(host)
+  _ = Mailer.from_settings()
 
   // Transactions behave as if they ran one at a time, across all copies of the server. So what a
   // handler has checked is still true when it commits.
@@ -42,8 +49,11 @@ fn main() {
   with Db = opened { admin.set_up_account() }
 
   cores.each(config.core_count(port), _ => {
+    mailer = Mailer.from_settings()  // Each core needs its own.
     with Db = opened, session.Sessions = session_sql.in_db() {
-      http.serve(host, port, http_config, access.sign_in, http.json_errors, add_routes)
+      http.serve(host, port, http_config, access.sign_in, http.json_errors, router => {
+        add_routes(edit router, mailer)
+      })
     }
   })
 }

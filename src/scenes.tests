@@ -15,7 +15,12 @@ pub const admin_email: Str = "admin@example.com"
 pub const admin_password: Str = "a long password"
 
 pub fn with_server(scene: fn()) {
-  settings: [Str] = ["ADMIN_EMAIL={admin_email}", "ADMIN_PASSWORD={admin_password}"]
+  settings: [Str] = [
+    "ADMIN_EMAIL={admin_email}",
+    "ADMIN_PASSWORD={admin_password}",
+    "MAIL_FROM=backups@example.com",
+    "SMTP={scenarios.mail_relay_address("smtp")}",
+  ]
   test_db.run(main.main, database.Migrations.steps, settings: settings, scene)
 }
 

@@ -10,6 +10,7 @@ import ./history { History, Snapshot }
 import ./policy { Policy }
 import ./reports { Refusal, Report }
 import ./retention { Plan }
+import ./silence
 
 pub fn add_routes(edit router: http.Router<Text>) {
   // These have room for the largest report, and for a machine that's full.
@@ -31,6 +32,7 @@ fn save_report(agent: Agent, edit tx: Tx, report: Report) {
   rows = added.map(snapshot => NewRow { machine_id: machine.id, snapshot })
   _ = tx.insert_all(machine.snapshots(), rows)
   tx.execute("delete from {machine.snapshots()} where name = any({report.deleted})")
+  silence.note_report(edit tx, machine)
 }
 
 fn explain(refusal: Refusal) -> error.Error {

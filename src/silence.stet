@@ -1,0 +1,44 @@
+// Notices agents that have stopped reporting. A machine's `alert_at` is when its silence becomes
+// too long. It's null once that silence has been noticed, or the machine is retired. All of these
+// times are by the database's clock, which every copy of the server shares.
+import sql
+import server/db { Tx }
+import server/row
+import ./access { OneMachine }
+import ./alerts { Silence }
+
+const deadline: Sql =
+  "coalesce(last_report_at, added_at) + max_silence_seconds * interval '1 second'"
+
+// For a new machine. Its silence counts from now, in case its agent never starts.
+pub fn start_watching(edit tx: Tx, machine: OneMachine) {
+  tx.must_change("update {machine.row()} set alert_at = {deadline}")
+}
+
+pub fn note_report(edit tx: Tx, machine: OneMachine) {
+  tx.must_change("update {machine.row()} set last_report_at = now()")
+  start_watching(edit tx, machine)
+}
+
+// A silence that the admin has been told of is only watched again if the new policy allows it.
+pub fn note_new_policy(edit tx: Tx, machine: OneMachine) {
+  tx.execute("""
+    update {machine.row()} set alert_at = {deadline} where alert_at is not null or {deadline} > now()
+    """)
+}
+
+// Runs until the server stops.
+pub fn watch() {
+  access.alert_times()
+    .when_due((_: Text, edit tx: Tx, id: Str) => raise_alert(edit tx, access.machine_for_job(id)))
+}
+
+// The mail is queued in the transaction that clears the time, so a crash can't lose or repeat it.
+fn raise_alert(edit tx: Tx, machine: OneMachine) {
+  found = tx.execute_one<Silence>("""
+    update {machine.row()} set alert_at = null
+    returning id as machine_id, name, last_report_at, max_silence_seconds as allowed_seconds
+    """)
+
+  alerts.add(edit tx, row.required(found))
+}

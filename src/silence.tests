@@ -1,0 +1,126 @@
+import json
+import server/scenarios {
+  Checkpoint, TestClient, becomes_true, checkpoint, consistently, day, kill, last_as_reply,
+  move_clock, set_peer, start,
+}
+import ./policy { Policy, SilenceSeconds }
+import ./scenes { admin_email, enroll, signed_in_admin, taken, two_days, with_server }
+
+with scenarios
+
+fn allowing(seconds: SilenceSeconds) -> Policy {
+  Policy { ..two_days(), max_silence_seconds: seconds }
+}
+
+fn allow(admin: TestClient, id: Int, seconds: SilenceSeconds) -> Int {
+  admin.put("/machines/{id}/policy", json.encode(allowing(seconds))).status()
+}
+
+// True if the admin has had this many mails within a few seconds, and then gets no more.
+fn mails_settle_at(since: Checkpoint, count: Int) -> Bool {
+  becomes_true(5s, () => since.outgoing_calls("MAIL {admin_email}").size == count)
+    and consistently(5s, () => since.outgoing_calls("MAIL").size == count)
+}
+
+test "each silence is mailed once, and not before its time" {
+  with_server(() => {
+    (admin, since) = (signed_in_admin(), checkpoint())
+    db1 = enroll(admin, "db1", allowing(3_600))
+    _ = enroll(admin, "db2", allowing(86_400))
+    move_clock(50m)
+    expect db1.report([]).status() == 204
+    move_clock(1h - 12s)
+    expect mails_settle_at(since, 0)
+    move_clock(7s)
+    expect mails_settle_at(since, 1)
+
+    sent = last_as_reply(since.outgoing_calls("MAIL"))
+    expect sent.header("subject") == "The backup agent on db1 is silent"
+    expect sent.contains(admin.get("/machines/{db1.id}").text_at("last_report_at"))
+    expect sent.contains("allows 1h0m0s of silence")
+
+    move_clock(5h)
+    expect mails_settle_at(since, 1)
+    _ = db1.report([])
+    move_clock(1h)
+    expect mails_settle_at(since, 2)
+  })
+}
+
+test "an agent is silent if it only asks, or its reports are refused" {
+  with_server(() => {
+    since = checkpoint()
+    db1 = enroll(signed_in_admin(), "db1", allowing(3_600))
+    move_clock(30m)
+    expect db1.kept() == []
+    expect db1.report([taken("inc", "2027-03-01T02:00:00Z", "unknown")]).status() == 409
+    move_clock(30m)
+    expect mails_settle_at(since, 1)
+    expect last_as_reply(since.outgoing_calls("MAIL")).contains("since the machine was added")
+  })
+}
+
+test "a new policy moves the deadline, and doesn't repeat a mail" {
+  with_server(() => {
+    (admin, since) = (signed_in_admin(), checkpoint())
+    db1 = enroll(admin, "db1", allowing(3_600))
+    expect allow(admin, db1.id, 100 * 365 * 86_400) == 200
+    move_clock(2h)
+    expect mails_settle_at(since, 0)
+    _ = allow(admin, db1.id, 3_600)
+    expect mails_settle_at(since, 1)
+    _ = allow(admin, db1.id, 1_800)
+    expect mails_settle_at(since, 1)
+    _ = allow(admin, db1.id, 3 * 3_600)
+    expect mails_settle_at(since, 1)
+    move_clock(1h)
+    expect mails_settle_at(since, 2)
+  })
+}
+
+test "a retired machine isn't watched" {
+  with_server(() => {
+    (admin, since) = (signed_in_admin(), checkpoint())
+    (db1, _) = (enroll(admin, "db1"), enroll(admin, "db2"))
+    _ = admin.post("/machines/{db1.id}/retire", "")
+    expect allow(admin, db1.id, 60) == 409
+    move_clock(day * 2)
+    expect mails_settle_at(since, 1) and last_as_reply(since.outgoing_calls("MAIL")).contains("db2")
+  })
+}
+
+test "a mail outlasts a restart, and a relay that's down for a week" {
+  with_server(() => {
+    _ = enroll(signed_in_admin(), "db1")
+    set_peer("smtp", :down)
+    for _ in 0..7 {
+      move_clock(day)
+      scenarios.wait(5s)
+    }
+
+    kill()
+    set_peer("smtp", :ok)
+    since = checkpoint()
+    start([])
+    move_clock(1h)
+    expect mails_settle_at(since, 1)
+  })
+}
+
+test "the admin is mailed whatever fails as the silence is noticed" {
+  set_time_limit(5m)
+  with_server(() => {
+    _ = enroll(signed_in_admin(), "db1", allowing(3_600))
+    since = checkpoint()
+    simulate(() => {
+      move_clock(1h)
+      scenarios.wait(2s)
+    })
+
+    expect becomes_true(20m, () => not since.outgoing_calls("MAIL {admin_email}").is_empty())
+
+    // A mail may be sent twice, but as the same message, which a mailbox shows once.
+    ids = since.outgoing_calls("MAIL").map(call => last_as_reply([call]).header("message-id"))
+    expect Set.of(ids).size == 1
+  })
+}
