@@ -1,0 +1,148 @@
+#!/usr/bin/env python3
+"""Runs two copies of the built server on one database, with a real mail relay.
+
+It covers what the scenes can't: the largest requests, and many agents at once.
+"""
+import json
+import os
+import queue
+import socketserver
+import subprocess
+import threading
+import time
+import urllib.error
+import urllib.request
+from concurrent.futures import ThreadPoolExecutor
+from datetime import datetime, timedelta, timezone
+
+PORTS = [int(os.environ["PORT"]), int(os.environ["PORT"]) + 1]
+ADMIN = {"email": "admin@example.com", "password": "a long password"}
+POLICY = {"daily": 7, "weekly": 4, "monthly": 12, "time_zone": "UTC", "max_silence_seconds": 86400}
+MAX_PER_REPORT, MAX_PER_MACHINE = 10_000, 100_000
+mails = queue.Queue()
+
+
+class Relay(socketserver.StreamRequestHandler):
+    def handle(self):
+        self.wfile.write(b"220 relay\r\n")
+        for line in self.rfile:
+            if line.startswith(b"QUIT"):
+                return self.wfile.write(b"221 bye\r\n")
+            if line.startswith(b"DATA"):
+                self.wfile.write(b"354 go on\r\n")
+                mails.put(b"".join(iter(self.rfile.readline, b".\r\n")).decode())
+            self.wfile.write(b"250 ok\r\n")
+
+
+def call(method, path, token="", body=None, copy=0, expected=None):
+    """Returns the reply's JSON. Its status has to be `expected`, or else a success."""
+    headers = {"content-type": "application/json"}
+    if token:
+        headers["authorization"] = f"Bearer {token}"
+    data = None if body is None else json.dumps(body).encode()
+    request = urllib.request.Request(f"http://127.0.0.1:{PORTS[copy]}{path}", data, headers, method=method)
+    try:
+        reply = urllib.request.urlopen(request, timeout=60)
+    except urllib.error.HTTPError as refusal:
+        reply = refusal
+    text = reply.read()
+    is_expected = reply.status == expected if expected else reply.status < 300
+    assert is_expected, (method, path, reply.status, text[:300])
+    return json.loads(text) if text.startswith(b"{") else None
+
+
+def wait_until_up(copy):
+    for _ in range(300):
+        try:
+            return call("GET", "/healthz", copy=copy)
+        except OSError:
+            time.sleep(0.1)
+    raise AssertionError("the server didn't start")
+
+
+def enroll(admin, name, **changes):
+    machine = call("POST", "/machines", admin, {"name": name, "policy": POLICY | changes})
+    return call("POST", f"/machines/{machine['id']}/key", admin, {"password": ADMIN["password"]})["key"]
+
+
+def snapshot(name, minute, base=None):
+    taken_at = datetime(2024, 1, 1, tzinfo=timezone.utc) + timedelta(minutes=minute)
+    return {"name": name, "taken_at": taken_at.isoformat(), "base": base}
+
+
+def in_batches(items):
+    return [items[at:at + MAX_PER_REPORT] for at in range(0, len(items), MAX_PER_REPORT)]
+
+
+def test_a_full_machine(admin):
+    key = enroll(admin, "full", daily=1, weekly=0, monthly=0)
+    names = [str(n).zfill(255) for n in range(MAX_PER_MACHINE)]
+    chain = [snapshot(name, n, names[n - 1] if n else None) for n, name in enumerate(names)]
+    call("POST", "/reports", key, {"snapshots": chain[:MAX_PER_REPORT + 1]}, expected=400)
+    for batch in in_batches(chain):
+        call("POST", "/reports", key, {"snapshots": batch})
+    plan = call("GET", "/plan", key, copy=1)
+    assert plan["delete"] == [] and len(plan["keep"]) == MAX_PER_MACHINE
+
+    # A new full snapshot needs room, and then frees the whole chain.
+    fresh = [snapshot("fresh", MAX_PER_MACHINE)]
+    assert call("POST", "/reports", key, {"snapshots": fresh}, expected=409)["code"] == "too_many_snapshots"
+    call("POST", "/reports", key, {"snapshots": fresh, "deleted": [names.pop()]})
+    doomed = call("GET", "/plan", key)["delete"]
+    assert doomed == names[::-1]
+    for batch in in_batches(doomed):
+        call("POST", "/reports", key, {"deleted": batch})
+    assert [kept["name"] for kept in call("GET", "/plan", key)["keep"]] == ["fresh"]
+
+
+def test_many_agents_at_once(admin):
+    def back_up_nightly(key):
+        """Takes a full snapshot each Monday, and an incremental on the other nights."""
+        deleted = []
+        for night in range(21):
+            taken = snapshot(f"n{night}", night * 1440, f"n{night - 1}" if night % 7 else None)
+            call("POST", "/reports", key, {"snapshots": [taken], "deleted": deleted}, copy=night % 2)
+            plan = call("GET", "/plan", key, copy=1 - night % 2)
+            deleted = plan["delete"]
+        return [kept["name"] for kept in plan["keep"]]
+
+    keys = [enroll(admin, f"agent {n}", daily=2, weekly=2, monthly=0) for n in range(64)]
+    with ThreadPoolExecutor(len(keys)) as pool:
+        for kept in pool.map(back_up_nightly, keys):
+            assert kept == [f"n{night}" for night in range(20, 6, -1)], kept
+
+
+def test_two_copies_send_one_mail(admin):
+    enroll(admin, "quiet", max_silence_seconds=1)
+    mail = mails.get(timeout=30)
+    assert "Subject: The backup agent on quiet is silent" in mail and ADMIN["email"] in mail, mail
+    time.sleep(2)
+    assert mails.empty()
+
+
+def main():
+    relay = socketserver.TCPServer(("127.0.0.1", 0), Relay)
+    threading.Thread(target=relay.serve_forever, daemon=True).start()
+    settings = os.environ | {
+        "ADMIN_EMAIL": ADMIN["email"],
+        "ADMIN_PASSWORD": ADMIN["password"],
+        "MAIL_FROM": "backups@example.com",
+        "SMTP": f"127.0.0.1:{relay.server_address[1]}",
+    }
+    servers = [subprocess.Popen([os.environ["PROGRAM"]], env=settings | {"PORT": str(port)}) for port in PORTS]
+    try:
+        for copy in range(len(servers)):
+            wait_until_up(copy)
+        admin = call("POST", "/login", body=ADMIN)["token"]
+        for test in [test_two_copies_send_one_mail, test_many_agents_at_once, test_a_full_machine]:
+            began = time.monotonic()
+            test(admin)
+            print(f"{test.__name__} took {time.monotonic() - began:.1f} s", flush=True)
+    finally:
+        for server in servers:
+            server.terminate()
+        for server in servers:
+            server.wait()
+
+
+main()
