@@ -1,5 +1,6 @@
 // Who is calling, and which rows they may reach. A statement takes each table from one of these
 // functions, so a handler can't forget whose rows they are.
+import error
 import sql
 import server/api_keys_sql
 import server/auth
@@ -28,9 +29,11 @@ pub check OneMachine { pub readonly id: Id<Machines> }
 
 pub fn own_machine(agent: Agent) -> OneMachine { machine_with_id(api_keys_sql.device_of(agent)) }
 
-// Revoking the agent's key waits until `tx` has ended.
+// Until `tx` ends, other writes for the machine wait, and so does revoking the agent's key.
 pub fn lock_own_machine(edit tx: Tx, agent: Agent) -> OneMachine {
-  machine_with_id(api_keys_sql.lock_device(edit tx, agent))
+  machine = machine_with_id(api_keys_sql.lock_device(edit tx, agent))
+  _ = error.found(tx.one<Int>("select id from {machine.row()} for update"))
+  machine
 }
 
 fn machine_with_id(id: Str) -> OneMachine {

@@ -42,9 +42,9 @@ fn main() {
   http_config.validate(host)
   _ = Mailer.from_settings()
 
-  // Transactions behave as if they ran one at a time, across all copies of the server. So what a
-  // handler has checked is still true when it commits.
-  var opened = db.open_from_settings(db.all_serializable())
+  // Agents tend to report at the same hour, and serializable transactions would keep undoing each
+  // other. So each write for a machine locks that machine's row before it reads anything.
+  var opened = db.open_from_settings(db.all_read_committed())
   opened.migrate<database.Migrations>()
   with Db = opened { admin.set_up_account() }
 
