@@ -9,6 +9,7 @@ import server/owned
 import server/row_ids { Id }
 import server/verbs { Verbs }
 import ./access { Admin, Machines }
+import ./names { Name }
 import ./policy { Policy }
 import ./silence
 
@@ -20,11 +21,7 @@ pub fn add_routes(edit router: http.Router<Text>) {
   router.change("POST /machines/:id/retire", retire)
 }
 
-type MachineName = Text
-  where 1 <= it.size <= 255 and not it.char_list().any(char => char.is_unsafe_to_print()),
-    "must be 1 to 255 bytes of printable text"
-
-data NewMachine is Json { name: MachineName, policy: Policy }
+data NewMachine is Json { name: Name, policy: Policy }
 
 pub data Machine is Json, Row {
   id: Id<Machines>,

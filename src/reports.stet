@@ -1,6 +1,7 @@
 // What an agent reports, and when that's refused. A report is taken whole or not at all.
 import json { Json }
 import ./history { History, Snapshot }
+import ./names { Name }
 
 pub const max_per_report = 10_000
 pub const max_per_machine = 100_000
@@ -8,10 +9,9 @@ pub const max_per_machine = 100_000
 // Snapshots from the future would fill the latest buckets, and the real ones would be deleted.
 const max_clock_error = 1h
 
-pub type SnapshotName = Text where 1 <= it.size <= 255
-pub data Taken { name: SnapshotName, taken_at: Moment, base: SnapshotName? }
+pub data Taken { name: Name, taken_at: Moment, base: Name? }
 
-pub data Report { snapshots: List<Taken> = [], deleted: List<SnapshotName> = [] }
+pub data Report { snapshots: List<Taken> = [], deleted: List<Name> = [] }
   where snapshots.size <= max_per_report and deleted.size <= max_per_report,
     "may list 10,000 snapshots and 10,000 deletions"
 

@@ -1,6 +1,6 @@
 const now = Moment.from_seconds(1_000)
 
-fn taken(name: SnapshotName, second: u32, base: SnapshotName? = none) -> Taken {
+fn taken(name: Name, second: u32, base: Name? = none) -> Taken {
   Taken { name, taken_at: Moment.from_seconds(second), base }
 }
 
@@ -13,7 +13,7 @@ fn chain() -> History {
 }
 
 // Returns the names that the report adds to `chain`, or else why it's refused.
-fn outcome(take snapshots: List<Taken>, take deleted: List<SnapshotName> = []) -> Text {
+fn outcome(take snapshots: List<Taken>, take deleted: List<Name> = []) -> Text {
   added = Report { snapshots, deleted }.check(chain(), now, room: 4) catch refusal {
     return "{refusal.problem} at {refusal.field}"
   }
@@ -59,9 +59,9 @@ test "a deletion makes room in the same report" {
   expect outcome(copy three, ["b"]) == "c d e"
 }
 
-type Name = a | b | c | d
+type Letter = a | b | c | d
 type Second = u8 where it <= 2
-data Step { taken: List<(Name, Second, Name?)>, deleted: Name? }
+data Step { taken: List<(Letter, Second, Letter?)>, deleted: Letter? }
 
 test "whatever is reported, the history stays in order and has every base" (steps: List<Step>) {
   var saved = List<Snapshot>()
@@ -74,8 +74,8 @@ test "whatever is reported, the history stays in order and has every base" (step
 
     saved.append(report.check(as_read(saved), now) catch _ { continue })
     saved.retain(snapshot => not report.deleted.has(snapshot.name))
-    names = Set.of(saved.map(snapshot => copy snapshot.name))
-    expect saved.filter_map(snapshot => copy snapshot.base).all(base => names.has(base))
+    present = Set.of(saved.map(snapshot => copy snapshot.name))
+    expect saved.filter_map(snapshot => copy snapshot.base).all(base => present.has(base))
     expect report.check(as_read(saved), now) == []
   }
 }

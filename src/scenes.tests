@@ -7,8 +7,9 @@ import server/scenarios { Reply, TestClient, anonymous, as_user }
 import server/test_db
 import ./database
 import ./main
+import ./names { Name }
 import ./policy { Policy }
-import ./reports { Report, SnapshotName, Taken }
+import ./reports { Report, Taken }
 import ./retention { Plan }
 
 pub const admin_email: Str = "admin@example.com"
@@ -55,14 +56,14 @@ pub fn enroll(admin: TestClient, name: Str, wanted: Policy = two_days()) -> Test
   }
 }
 
-pub fn taken(name: SnapshotName, moment: Str, base: SnapshotName? = none) -> Taken {
+pub fn taken(name: Name, moment: Str, base: Name? = none) -> Taken {
   Taken { name, taken_at: time.parse(moment) else panic("not a time"), base }
 }
 
 pub fn TestMachine.report(
   self,
   take snapshots: List<Taken>,
-  take deleted: List<SnapshotName> = [],
+  take deleted: List<Name> = [],
 ) -> Reply {
   @agent.post("/reports", json.encode(Report { snapshots, deleted }))
 }

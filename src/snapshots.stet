@@ -14,9 +14,9 @@ import ./silence
 
 pub fn add_routes(edit router: http.Router<Text>) {
   // These have room for the largest report, and for a machine that's full.
-  router.with(http.Options { cpu: 5s }, slow => {
+  router.with(http.Options { cpu: 10s, memory: 512 << 20 }, slow => {
     slow.read("GET /machines/:id/plan", show_any_plan)
-    slow.with(http.Options { caller_kinds: ["device"], max_body: 8 << 20 }, agents => {
+    slow.with(http.Options { caller_kinds: ["device"], max_body: 16 << 20 }, agents => {
       agents.change("POST /reports", save_report)
       agents.read("GET /plan", show_own_plan)
     })

@@ -101,6 +101,16 @@ test "a misspelled base isn't taken for a full snapshot" {
   })
 }
 
+test "a name can't pass for two lines of a list" {
+  with_server(() => {
+    db1 = enroll(signed_in_admin(), "db1")
+    body = `{"snapshots":[{"name":"a\nb","taken_at":"2027-02-28T01:00:00Z"}]}`
+    expect db1.agent.post("/reports", body).status() == 400
+    expect db1.report([taken("tank/données@it's \"new\"", "2027-02-28T01:00:00Z")]).status() == 204
+    expect db1.kept() == ["tank/données@it's \"new\""]
+  })
+}
+
 test "machines that use the same names are kept apart" {
   with_server(() => {
     admin = signed_in_admin()

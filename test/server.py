@@ -76,11 +76,14 @@ def in_batches(items):
 
 def test_a_full_machine(admin):
     key = enroll(admin, "full", daily=1, weekly=0, monthly=0)
-    names = [str(n).zfill(255) for n in range(MAX_PER_MACHINE)]
+    # JSON doubles each quote, so these names make the largest requests and replies.
+    names = [str(n).rjust(255, '"') for n in range(MAX_PER_MACHINE)]
     chain = [snapshot(name, n, names[n - 1] if n else None) for n, name in enumerate(names)]
     call("POST", "/reports", key, {"snapshots": chain[:MAX_PER_REPORT + 1]}, expected=400)
     for batch in in_batches(chain):
         call("POST", "/reports", key, {"snapshots": batch})
+    unknown = [name[::-1] for name in names[:MAX_PER_REPORT]]
+    call("POST", "/reports", key, {"snapshots": chain[:MAX_PER_REPORT], "deleted": unknown})
     plan = call("GET", "/plan", key, copy=1)
     assert plan["delete"] == [] and len(plan["keep"]) == MAX_PER_MACHINE
 
