@@ -176,8 +176,9 @@ pub fn plan(history: History, policy: Policy) -> Plan uses nothing {
   }
 
   // Nothing is kept without a reason, and each reason is true.
+  spec no_reasons = Reasons { daily: none, weekly: none, monthly: none, base_of: none }
   claim every kept in result.keep {
-    not kept.reasons.is_empty() and any at in 0..snapshots.size {
+    kept.reasons != no_reasons and any at in 0..snapshots.size {
       snapshots[at].name == kept.name
         and kept.reasons.daily == kept_for(days, policy.daily, at)
         and kept.reasons.weekly == kept_for(weeks, policy.weekly, at)
