@@ -1,4 +1,6 @@
 // The admin's account, which comes from the settings ADMIN_EMAIL and ADMIN_PASSWORD.
+import backoff
+import error
 import settings
 import server/account
 import server/db
@@ -17,12 +19,25 @@ pub fn add_routes(edit router: http.Router<Text>) {
   })
 }
 
-// There's one admin at a time, so a new ADMIN_EMAIL shuts the last one out.
+// The database may drop a connection while the server starts. Each step is safe to repeat.
 pub fn set_up_account() {
-  members.add_admin_from_env("ADMIN_EMAIL", "ADMIN_PASSWORD", accounts, access.admin_role)
-  current = members_sql.any_by_name(Env.get("ADMIN_EMAIL") else "")
+  current = backoff.retry(find_or_add_account, is_transient, max_attempts: 10)
     else fail settings.invalid("ADMIN_EMAIL", "it has no account, so check ADMIN_PASSWORD")
 
+  backoff.retry(() => shut_out_all_but(current), is_transient, max_attempts: 10)
+}
+
+fn is_transient(failure: error.Error) -> Bool {
+  failure.retry_advice() is :retry | :outcome_unknown
+}
+
+fn find_or_add_account() -> members.Member? {
+  members.add_admin_from_env("ADMIN_EMAIL", "ADMIN_PASSWORD", accounts, access.admin_role)
+  members_sql.any_by_name(Env.get("ADMIN_EMAIL") else "")
+}
+
+// There's one admin at a time, so a new ADMIN_EMAIL shuts the last one out.
+fn shut_out_all_but(current: members.Member) {
   everyone = members_sql.list().items
   db.transaction(tx => {
     if current.disabled {

@@ -124,3 +124,18 @@ test "the admin is mailed whatever fails as the silence is noticed" {
     expect Set.of(ids).size == 1
   })
 }
+
+// The test above found this case, in which the server exited while it set up the admin's account.
+test "the admin is mailed if the database drops its connections during a restart" {
+  with_server(() => {
+    _ = enroll(signed_in_admin(), "db1", allowing(3_600))
+    since = checkpoint()
+    faults = "random_fault(step, 1), random_fault(step, 8), random_fault(step, 9), order(4015401472), dice(198544)"
+    simulate(replay: faults, () => {
+      move_clock(1h)
+      scenarios.wait(2s)
+    })
+
+    expect becomes_true(20m, () => not since.outgoing_calls("MAIL {admin_email}").is_empty())
+  })
+}
