@@ -16,3 +16,28 @@
 5. Every snapshot is either listed for deletion or kept for a reason that's given.
 6. An agent reaches only its own machine's snapshots, and nothing once its key is revoked.
 7. The admin is mailed when an agent has been silent for longer than its policy allows.
+
+## Other rules
+- Daily, weekly and monthly buckets are counted separately, so one snapshot may stand for all three.
+- Of snapshots with the same time, the one that was reported last is the newest.
+- A policy has to keep at least one bucket, and allows from a second to 100 years of silence.
+- A name is 1 to 255 bytes of printable text, and is compared exactly.
+- A report is taken whole or not at all. It may have 10,000 snapshots and 10,000 deletions, in 16 MiB.
+  A machine may have 100,000 snapshots.
+- A snapshot is refused if it's from before 1970 or over an hour ahead, if it's older than its base,
+  if its name is on record with another time or base, or if the same report deletes it.
+- A base has to be on record or in the same report. There the order only matters if the two have the
+  same time, and then the base comes first.
+- A snapshot stays on the list until its agent reports it deleted. It's then forgotten, and its name
+  is free. Reporting the deletion of an unknown name does nothing.
+- An agent may report the deletion of a snapshot that the plan keeps, as when it's lost. But all that
+  builds on it has to be deleted by then too.
+- A chain that never starts again from a full snapshot is never thinned.
+- Only an accepted report ends a silence, and asking for a plan doesn't. A new machine's silence
+  counts from when it was added.
+- Each silence is mailed once, unless a new policy allows it and it then outlasts that too. The mail
+  waits for as long as the relay is down, and is sent even if the agent has since come back. If the
+  relay refuses it for good, that's logged and it's given up.
+- A retired machine keeps its snapshots and its policy, which can't be changed. Its name is free.
+- There's one admin. Starting with a new `ADMIN_EMAIL` shuts the last one out, which is also the way
+  back in after a forgotten password. Agents keep their keys.
