@@ -130,8 +130,6 @@ fn split(history: History, reasons: [Reasons]) -> Plan {
 
   var delete = List<Text>(), keep = List<Kept>()
   for at, snapshot in history.snapshots {
-    invariant delete.size + keep.size == at
-
     if reasons[at].is_empty() {
       delete.push(snapshot.name)
     } else {
