@@ -109,6 +109,17 @@ spec fn names_survivors(snapshots: [Snapshot], reasons: [Reasons]) -> Bool {
   }
 }
 
+// No name is listed after that of an older snapshot.
+spec fn follows_order(names: [Text], snapshots: [Snapshot]) -> Bool {
+  every place, name in names {
+    every at, snapshot in snapshots {
+      if snapshot.name == name {
+        every older in at..snapshots.size { not names[..place].has(snapshots[older].name) }
+      }
+    }
+  }
+}
+
 fn split(history: History, reasons: [Reasons]) -> Plan {
   spec snapshots = history.snapshots
   require reasons.size == history.snapshots.size
@@ -122,14 +133,22 @@ fn split(history: History, reasons: [Reasons]) -> Plan {
       or result.keep.has(Kept { name: snapshots[at].name, reasons: reasons[at] })
   }
 
+  claim every name in result.delete { snapshots.any(snapshot => snapshot.name == name) }
   claim every kept in result.keep {
     any at in 0..snapshots.size {
       kept.name == snapshots[at].name and kept.reasons == reasons[at] and not reasons[at].is_empty()
     }
   }
 
+  claim follows_order(result.delete, snapshots)
+  claim follows_order(result.keep.map(kept => kept.name), snapshots)
+
   var delete = List<Text>(), keep = List<Kept>()
   for at, snapshot in history.snapshots {
+    invariant every later in at..snapshots.size {
+      every kept in keep { kept.name != snapshots[later].name }
+    }
+
     if reasons[at].is_empty() {
       delete.push(snapshot.name)
     } else {
@@ -164,6 +183,19 @@ pub fn plan(history: History, policy: Policy) -> Plan uses nothing {
     }
   }
 
+  // An agent may stop anywhere in the list, and nothing that's left has lost its base.
+  claim every done in 0..=result.delete.size {
+    every left in snapshots {
+      if left.base is some(base) and not result.delete[..done].has(left.name) {
+        not result.delete[..done].has(base)
+      }
+    }
+  }
+
+  // Both lists have the newest snapshot first.
+  claim follows_order(result.delete, snapshots)
+  claim follows_order(result.keep.map(kept => kept.name), snapshots)
+
   // Whatever the policy, a machine never loses its latest backup.
   claim if snapshots.first() is some(latest) { not result.delete.has(latest.name) }
 
@@ -195,5 +227,14 @@ pub fn plan(history: History, policy: Policy) -> Plan uses nothing {
   daily = kept_buckets(buckets_of(history.snapshots, policy, :daily), policy.daily)
   weekly = kept_buckets(buckets_of(history.snapshots, policy, :weekly), policy.weekly)
   monthly = kept_buckets(buckets_of(history.snapshots, policy, :monthly), policy.monthly)
-  split(history, find_reasons(history, daily, weekly, monthly))
+  made = split(history, find_reasons(history, daily, weekly, monthly))
+
+  // A base is older than what builds on it, so that's further up the list.
+  prove every place, name in made.delete {
+    every dependent in snapshots {
+      if dependent.base == some(name) { made.delete[..place].has(dependent.name) }
+    }
+  }
+
+  made
 }

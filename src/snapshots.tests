@@ -36,6 +36,21 @@ test "an agent reports, asks, deletes and reports again" {
   })
 }
 
+test "an agent can stop anywhere in the list, even if a chain's times are all the same" {
+  with_server(() => {
+    db1 = enroll(signed_in_admin(), "db1")
+    noon = "2027-02-28T12:00:00Z"
+    _ = db1.report([taken("m", noon), taken("z", noon, "m"), taken("b", noon, "m")])
+    _ = db1.report([taken("a", noon, "z"), taken("new", "2027-02-28T13:00:00Z")])
+    listed = db1.plan().delete
+    expect listed == ["a", "b", "z", "m"]
+    for done, name in listed {
+      expect db1.report([], [name]).status() == 204
+      expect db1.plan().delete == listed[done + 1..]
+    }
+  })
+}
+
 test "the list is the same after a restart and a year without reports" {
   with_server(() => {
     db1 = enroll(signed_in_admin(), "db1")
