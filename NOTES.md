@@ -1,16 +1,18 @@
 # Notes
 
 ## Open questions about the spec
-- **Which buckets does "keep 7 daily" mean?** Here it's the 7 latest days that have a snapshot, and
-  not the last 7 days on the calendar. Otherwise the list would change with the clock, and a machine
-  whose backups had stopped would lose the ones that it has.
+- **Which buckets does "keep 7 daily" mean?** Of the days that have a snapshot, it's the 7 whose
+  newest snapshots are the most recent, and not the last 7 days on the calendar. Otherwise the list
+  would change with the clock, and a machine whose backups had stopped would lose the ones that it has.
 - **Does a new policy wait for the next report?** The spec says that asking twice with no report in
   between gives the same list. Here a new policy applies at once, and is the one exception.
   Otherwise an agent would be told to delete what the admin had just asked to keep.
 
 ## Rules that must always hold
-1. The newest snapshot of each daily, weekly and monthly bucket that the policy keeps survives.
+1. The newest snapshot of each daily, weekly and monthly bucket that the policy keeps survives, and
+   so does the machine's latest snapshot.
 2. No snapshot is deleted while a surviving incremental depends on it, directly or through a chain.
+   That holds wherever in the list an agent stops.
 3. Buckets follow the machine's own time zone, and weeks start on Monday.
 4. Asking twice, with no new report or policy in between, gives the same list.
 5. Every snapshot is either listed for deletion or kept for a reason that's given.
@@ -19,6 +21,9 @@
 
 ## Other rules
 - Daily, weekly and monthly buckets are counted separately, so one snapshot may stand for all three.
+- Buckets are ranked by their newest snapshots, and not by their dates. The two only differ where
+  clocks go back past midnight. With one daily bucket, a snapshot at 23:15 on the repeated 31 October
+  is kept, and one from just before, at 00:00 on 1 November, is deleted.
 - Of snapshots with the same time, the one that was reported last is the newest.
 - A policy has to keep at least one bucket, and allows from a second to 100 years of silence.
 - A name is 1 to 255 bytes of printable text, and is compared exactly.

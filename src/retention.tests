@@ -57,8 +57,23 @@ test "the same snapshots are one day in London and two in Tokyo" {
   expect plan_for(copy snapshots, keeping(2, 0, 0, "Asia/Tokyo")).delete == []
 }
 
+test "where clocks go back past midnight, the day of the latest snapshot comes first" {
+  // Newfoundland's clocks went from 00:01 on 1 November back to 23:01 on 31 October.
+  snapshots = [
+    taken("oct-31 23:15", "2009-11-01T02:45:00Z"),
+    taken("nov-1 00:00", "2009-11-01T02:30:30Z"),
+    taken("oct-31 23:30", "2009-11-01T02:00:00Z"),
+  ]
+
+  one_day = plan_for(copy snapshots, keeping(1, 0, 0, "America/St_Johns"))
+  expect one_day.delete == ["nov-1 00:00", "oct-31 23:30"]
+  expect json.encode(one_day.keep[0].reasons) == `{"daily":"2009-10-31"}`
+  expect plan_for(copy snapshots, keeping(2, 0, 0, "America/St_Johns")).delete == ["oct-31 23:30"]
+}
+
 // ## A plain model
-// It's written from SPEC.md, and names buckets by formatting a time, which the real code doesn't.
+// It's written from SPEC.md and NOTES.md, and names buckets by formatting a time, which the real
+// code doesn't.
 
 fn model_survivors(snapshots: [Snapshot], policy: Policy) -> Set<Text> {
   local = tzdata.load(policy.time_zone) else panic("not a zone")
@@ -69,10 +84,16 @@ fn model_survivors(snapshots: [Snapshot], policy: Policy) -> Set<Text> {
     ("%Y-%m", policy.monthly),
   ] {
     labels = Set.of(snapshots.map(snapshot => local.format(pattern, snapshot.taken_at))).keys()
-    for label in labels.sorted().last_items(limit) {
+    newest_of_each = labels.map(label => {
       members = snapshots.filter(snapshot => local.format(pattern, snapshot.taken_at) == label)
       newest = members.first_where(one => members.all(other => other.taken_at <= one.taken_at))
-      survivors.add((newest else panic("a bucket has a snapshot")).name)
+      copy newest else panic("a bucket has a snapshot")
+    })
+
+    for newest in newest_of_each {
+      if newest_of_each.count(other => other.taken_at > newest.taken_at) < limit {
+        survivors.add(newest.name)
+      }
     }
   }
 
@@ -122,7 +143,35 @@ test "a plan agrees with the model, and leaves nothing more to delete" (
   (daily, weekly, monthly) = limits
   if daily + weekly + monthly == 0 { return }
   policy = keeping(daily, weekly, monthly, place.zone_name)
-  snapshots = snapshots_from(first_day, backups)
+  compare_with_model(snapshots_from(first_day, backups), policy)
+}
+
+// Drawn times would hardly ever fall in the minute of 1 November that came before the change.
+test "a plan agrees with the model for any snapshots around a midnight that came twice" {
+  around = [
+    taken("nov-2", "2009-11-02T12:00:00Z"),
+    taken("nov-1 00:00, again", "2009-11-01T03:30:00Z"),
+    taken("oct-31 23:01, again", "2009-11-01T02:31:00Z"),
+    taken("nov-1 00:00", "2009-11-01T02:30:00Z"),
+    taken("oct-31 23:59", "2009-11-01T02:29:59Z"),
+    taken("sep-30", "2009-09-30T12:00:00Z"),
+  ]
+
+  for subset in 0..1 << around.size {
+    var snapshots = List<Snapshot>()
+    for at, snapshot in around {
+      if (subset >> at) % 2 == 1 { snapshots.push(snapshot) }
+    }
+
+    for limit in [u8(1), 2, 3] {
+      compare_with_model(snapshots, keeping(limit, 0, 0, "America/St_Johns"))
+      compare_with_model(snapshots, keeping(0, limit, 0, "America/St_Johns"))
+      compare_with_model(snapshots, keeping(0, 0, limit, "America/St_Johns"))
+    }
+  }
+}
+
+fn compare_with_model(snapshots: List<Snapshot>, policy: Policy) {
   survivors = model_survivors(snapshots, policy)
   names = snapshots.map(snapshot => copy snapshot.name)
 
