@@ -40,6 +40,41 @@ pub fn History.of(take snapshots: List<Snapshot>) -> History? {
   History { snapshots }
 }
 
+// ## What's on record
+// From here on, `saved` is a machine's snapshots in the order that they were saved.
+
+// Names are unique, and each incremental's base was saved before it and isn't newer.
+pub spec fn is_sound(saved: [Snapshot]) -> Bool {
+  every at in 0..saved.size {
+    (every earlier in 0..at { saved[earlier].name != saved[at].name })
+      and if saved[at].base is some(base) {
+        any earlier in 0..at {
+          saved[earlier].name == base and saved[earlier].taken_at <= saved[at].taken_at
+        }
+      }
+  }
+}
+
+pub fn History.from_saved(take saved: List<Snapshot>) -> History? {
+  claim if is_sound(old saved) { result is not none }
+  claim if result is some(history) { is_permutation(history.snapshots, old saved) }
+
+  // Of snapshots that were taken at the same time, the one that was saved last is the newest.
+  claim if result is some(history) {
+    every older in 0..history.snapshots.size {
+      every newer in 0..older {
+        if history.snapshots[newer].taken_at == history.snapshots[older].taken_at {
+          appears_before(old saved, history.snapshots[older], history.snapshots[newer])
+        }
+      }
+    }
+  }
+
+  saved.sort_by(snapshot => snapshot.taken_at)
+  saved.reverse()
+  History.of(saved)
+}
+
 test "a history has to be in order" {
   full = Snapshot { name: "full", taken_at: Moment.from_seconds(1) }
   next = Snapshot { name: "next", taken_at: Moment.from_seconds(2), base: "full" }

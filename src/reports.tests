@@ -81,5 +81,5 @@ test "whatever is reported, the history stays in order and has every base" (step
 }
 
 fn as_read(saved: [Snapshot]) -> History {
-  History.of(saved.sorted_by(snapshot => snapshot.taken_at).reversed()) else panic("out of order")
+  History.from_saved(copy saved) else panic("out of order")
 }

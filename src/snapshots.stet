@@ -57,9 +57,8 @@ fn read_plan(machine: OneMachine) -> Plan {
   retention.plan(known, current)
 }
 
-// Of snapshots that were taken at the same time, the one that was saved last counts as the newest.
 fn read_history(edit tx: Tx, machine: OneMachine) -> History {
-  snapshots =
-    tx.all<Snapshot>("select * from {machine.snapshots()} order by taken_at desc, id desc")
-  History.of(snapshots) else panic("a base is saved first, and isn't newer than what builds on it")
+  saved = tx.all<Snapshot>("select * from {machine.snapshots()} order by id")
+  History.from_saved(saved)
+    else panic("a base is saved first, and isn't newer than what builds on it")
 }
