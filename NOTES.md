@@ -18,6 +18,8 @@
 5. Every snapshot is either listed for deletion or kept for a reason that's given.
 6. An agent reaches only its own machine's snapshots, and nothing once its key is revoked.
 7. The admin is mailed when an agent has been silent for longer than its policy allows.
+8. Every incremental on record has its base on record, which was saved before it and isn't newer. So
+   what's saved can always be read back, and no report can lock a machine out.
 
 ## Other rules
 - Daily, weekly and monthly buckets are counted separately, so one snapshot may stand for all three.

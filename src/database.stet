@@ -1,6 +1,7 @@
 // The tables, and where the admin's account is kept.
 import server/api_keys_sql
 import server/db
+import server/db_rules
 import server/idempotency_sql
 import server/jobs_sql
 import server/members_sql
@@ -70,5 +71,29 @@ pub Migrations is db.Schema {
         create index machine_by_alert on machine (alert_at, id) where alert_at is not null
         """,
     ),
+
+    // With the unique name and the foreign key, these two keep `history.is_sound` true. Rows that
+    // broke it might not read back, and their machine could then neither report nor ask.
+    //
+    // The first runs once for each insert, since `db_rules.on_insert` doubles the time of the
+    // largest report. `execute` plans it each time, as a plan for an empty table would be slow on a
+    // full one.
+    db.step(
+      "base_comes_first",
+      """
+        create function check_bases() returns trigger language plpgsql as $$
+        declare is_broken boolean;
+        begin
+          execute 'select exists (select 1 from added where added.base is not null and not (
+            select base.id < added.id and base.taken_at <= added.taken_at from snapshot base
+            where base.machine_id = added.machine_id and base.name = added.base))' into is_broken;
+          if is_broken then raise exception 'it broke the rule base_comes_first'; end if;
+          return null;
+        end $$;
+        create trigger base_comes_first after insert on snapshot referencing new table as added
+          for each statement execute function check_bases()
+        """,
+    ).ignorable(),
+    db_rules.on_update("snapshot_is_final", "snapshot", "false").ignorable(),
   ]
 }

@@ -1,0 +1,54 @@
+// No route should be able to break the database's rules, so these tests send plain statements.
+import sql
+import server/scenarios
+import server/test_db
+import ./scenes { enroll, signed_in_admin, taken, with_server }
+
+with scenarios
+
+// Returns "saved", or else why the database refused the statement.
+fn outcome(statement: sql.Statement) -> Text {
+  with db.Pool = db.new_pool(), db.Db = test_db.of_scene() {
+    db.transaction(tx => tx.execute(statement)) catch refusal { return "{refusal}" }
+  }
+
+  "saved"
+}
+
+const noon: Str = "2027-02-28T12:00:00Z"
+
+// This is how a failure of the trigger base_comes_first reads.
+const base_is_later: Str = "it failed"
+const base_is_missing: Str = "a link to another record doesn't allow this change"
+
+fn insert_snapshot(machine: Int, name: Str, moment: Str, base: Str) -> Text {
+  outcome("""
+    insert into snapshot (machine_id, name, taken_at, base)
+    values ({machine}, {name}, {moment}::text::timestamptz, {base})
+    """)
+}
+
+test "the database refuses rows that wouldn't read back as a history" {
+  with_server(() => {
+    admin = signed_in_admin()
+    (db1, db2) = (enroll(admin, "db1"), enroll(admin, "db2"))
+    _ = db1.report([taken("full", noon)])
+    _ = db2.report([taken("other", noon)])
+
+    expect insert_snapshot(db1.id, "inc", "2027-02-28T11:59:59.999999Z", "full") == base_is_later
+    expect insert_snapshot(db1.id, "inc", noon, "inc") == base_is_later
+    expect outcome("""
+      insert into snapshot (machine_id, name, taken_at, base)
+      values ({db1.id}, 'b', now(), 'a'), ({db1.id}, 'a', now(), null)
+      """)
+      == base_is_later
+
+    expect insert_snapshot(db1.id, "inc", noon, "other") == base_is_missing
+    expect insert_snapshot(db1.id, "full", noon, "full") == "it already exists"
+    expect insert_snapshot(db1.id, "inc", noon, "full") == "saved"
+    expect outcome("delete from snapshot where name = 'full'") == base_is_missing
+    expect outcome("update snapshot set taken_at = now() where name = 'full'")
+      == "it broke the rule snapshot_is_final"
+    expect db1.kept() == ["inc", "full"]
+  })
+}
