@@ -22,6 +22,8 @@ Alerts is jobs_sql.Queue<Text> {
 }
 
 pub fn add(edit tx: Tx, silence: Silence) {
+  claim jobs_sql.Queue.add called
+
   Alerts {}.add(edit tx, "{silence.machine_id}", silence)
 }
 
@@ -49,6 +51,10 @@ pub fn Mailer.send_alerts(self) {
 }
 
 fn Mailer.send(self, job: jobs.Job<Silence>) {
+  // The mail goes to the admin, and its job is only done once the relay has taken it.
+  claim before mail.try_send_smtp(_, _, sent) { sent.to.size == 1 and sent.to[0].address == @admin }
+  claim if succeeds { mail.try_send_smtp returned :done(_) }
+
   message = smtp.Mail {
     sender: Mailbox { name: "", address: @sender },
     to: [Mailbox { name: "", address: @admin }],

@@ -95,5 +95,37 @@ pub Migrations is db.Schema {
         """,
     ).ignorable(),
     db_rules.on_update("snapshot_is_final", "snapshot", "false").ignorable(),
+
+    // A machine in use is watched, for exactly its deadline, unless that deadline has passed.
+    db_rules.always(
+      "alert_is_at_deadline",
+      "machine",
+      """
+        alert_at is null
+          or alert_at = coalesce(last_report_at, added_at) + max_silence_seconds * interval '1 second'
+        """,
+    ).ignorable(),
+    db_rules.on_insert(
+      "new_machine_is_watched",
+      "machine",
+      "exists (select 1 from machine where id = new.id and alert_at is not null)",
+    ).ignorable(),
+    db_rules.on_update(
+      "watch_ends_when_due",
+      "machine",
+      """
+        old.alert_at is null or new.alert_at is not null
+          or old.alert_at <= now() or new.retired_at is not null
+        """,
+    ).ignorable(),
+    db_rules.on_update(
+      "unwatched_is_overdue",
+      "machine",
+      """
+        new.alert_at is not null or new.retired_at is not null or exists (
+          select 1 from machine where id = new.id and (alert_at is not null
+            or coalesce(last_report_at, added_at) + max_silence_seconds * interval '1 second' <= now()))
+        """,
+    ).ignorable(),
   ]
 }

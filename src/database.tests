@@ -1,6 +1,6 @@
 // No route should be able to break the database's rules, so these tests send plain statements.
 import sql
-import server/scenarios
+import server/scenarios { becomes_true, day, move_clock }
 import server/test_db
 import ./scenes { enroll, signed_in_admin, taken, with_server }
 
@@ -14,6 +14,8 @@ fn outcome(statement: sql.Statement) -> Text {
 
   "saved"
 }
+
+fn broke(rule: Str) -> Text { "it broke the rule {rule}" }
 
 const noon: Str = "2027-02-28T12:00:00Z"
 
@@ -48,7 +50,35 @@ test "the database refuses rows that wouldn't read back as a history" {
     expect insert_snapshot(db1.id, "inc", noon, "full") == "saved"
     expect outcome("delete from snapshot where name = 'full'") == base_is_missing
     expect outcome("update snapshot set taken_at = now() where name = 'full'")
-      == "it broke the rule snapshot_is_final"
+      == broke("snapshot_is_final")
     expect db1.kept() == ["inc", "full"]
+  })
+}
+
+test "the database refuses to stop watching a machine, or to watch for the wrong time" {
+  with_server(() => {
+    db1 = enroll(signed_in_admin(), "db1")
+    expect outcome("""
+      insert into machine (name, daily, weekly, monthly, time_zone, max_silence_seconds)
+      values ('db2', 1, 0, 0, 'UTC', 60)
+      """)
+      == broke("new_machine_is_watched")
+
+    expect outcome("update machine set max_silence_seconds = 60") == broke("alert_is_at_deadline")
+    expect outcome("update machine set last_report_at = now() + interval '1 second'")
+      == broke("alert_is_at_deadline")
+
+    // A shorter policy makes the machine overdue, but the admin hasn't been told.
+    move_clock(1h)
+    expect outcome("update machine set max_silence_seconds = 60, alert_at = null")
+      == broke("watch_ends_when_due")
+
+    // Once the admin has been told, a report or a longer policy has to start the watch again.
+    move_clock(day)
+    expect becomes_true(5s, () => test_db.rows("select alert_at from machine")[0][0] is none)
+    expect outcome("update machine set last_report_at = now()") == broke("unwatched_is_overdue")
+    expect outcome("update machine set max_silence_seconds = 2 * 86400")
+      == broke("unwatched_is_overdue")
+    expect db1.report([]).status() == 204
   })
 }

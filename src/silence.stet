@@ -35,6 +35,11 @@ pub fn watch() {
 
 // The mail is queued in the transaction that clears the time, so a crash can't lose or repeat it.
 fn raise_alert(edit tx: Tx, machine: OneMachine) {
+  claim if succeeds { alerts.add returned _ }
+  claim before alerts.add(_, silence) {
+    any Tx.execute_one<Silence>(_, _) returned found { found == some(silence) }
+  }
+
   found = tx.execute_one<Silence>("""
     update {machine.row()} set alert_at = null
     returning id as machine_id, name, last_report_at, max_silence_seconds as allowed_seconds
