@@ -127,5 +127,19 @@ pub Migrations is db.Schema {
             or coalesce(last_report_at, added_at) + max_silence_seconds * interval '1 second' <= now()))
         """,
     ).ignorable(),
+
+    // A retired machine can't come back, get a new policy or have a report saved.
+    db_rules.on_update(
+      "retirement_is_final",
+      "machine",
+      """
+        old.retired_at is null or (
+          (new.retired_at, new.last_report_at, new.daily, new.weekly, new.monthly, new.time_zone,
+            new.max_silence_seconds)
+          is not distinct from
+          (old.retired_at, old.last_report_at, old.daily, old.weekly, old.monthly, old.time_zone,
+            old.max_silence_seconds))
+        """,
+    ).ignorable(),
   ]
 }

@@ -82,3 +82,28 @@ test "the database refuses to stop watching a machine, or to watch for the wrong
     expect db1.report([]).status() == 204
   })
 }
+
+test "the database refuses to change a retired machine" {
+  with_server(() => {
+    admin = signed_in_admin()
+    db1 = enroll(admin, "db1")
+    expect admin.post("/machines/{db1.id}/retire", "").status() == 204
+    expect outcome(
+      "update machine set retired_at = null, alert_at = added_at + interval '24 hours'"
+    ) == broke("retirement_is_final")
+    expect outcome("update machine set last_report_at = now()") == broke("retirement_is_final")
+    expect outcome("update machine set daily = 1") == broke("retirement_is_final")
+  })
+}
+
+test "a retired machine's snapshots stay as they are, even if its key wasn't revoked" {
+  with_server(() => {
+    db1 = enroll(signed_in_admin(), "db1")
+    _ = db1.report([taken("full", noon)])
+    expect outcome("update machine set retired_at = now(), alert_at = null") == "saved"
+
+    // A report starts the watch again, which the constraint retired_is_unwatched refuses.
+    expect db1.report([taken("next", noon)], ["full"]).status() == 400
+    expect test_db.rows("select name from snapshot") == [[some("full")]]
+  })
+}

@@ -65,6 +65,12 @@ fn set_policy(admin: Admin, edit tx: Tx, id: Id<Machines>, wanted: Policy) -> Ma
 
 // Its snapshots stay on record, so that the admin can see what's left in storage.
 fn retire(admin: Admin, edit tx: Tx, id: Id<Machines>) {
+  claim if succeeds {
+    any api_keys_sql.revoke_device_keys(_, device, key) returned _ {
+      device == "{id}" and key is none
+    }
+  }
+
   tx.must_change("""
     update {access.machines_for(admin)} set retired_at = coalesce(retired_at, now()), alert_at = null
     where id = {id}
@@ -74,6 +80,11 @@ fn retire(admin: Admin, edit tx: Tx, id: Id<Machines>) {
 }
 
 pub fn lock_active(edit tx: Tx, admin: Admin, id: Id<Machines>) -> Machine {
+  claim if succeeds { result.retired_at is none }
+  claim if succeeds {
+    any Tx.find_for_update<Machine>(_, _, _) returned found { found == some(result) }
+  }
+
   machine = error.found(tx.find_for_update<Machine>(access.machines_for(admin), id))
   if machine.retired_at is none { return machine }
   fail error.conflict("That machine has been retired.", code: "retired")

@@ -5,9 +5,11 @@
 import cores
 import settings
 import system
+import server/api_keys_sql
 import server/config
 import server/db { Db }
 import server/http
+import server/idempotency_sql
 import server/session
 import server/session_sql
 import ./access
@@ -18,6 +20,18 @@ import ./machines
 import ./agent_keys
 import ./silence
 import ./snapshots
+
+// A key is only made for a machine that's locked and in use, once its other keys have been revoked.
+claim before api_keys_sql.add(_, _, _, _, _, rights, _, _, _) inside idempotency_sql.write {
+  any machines.lock_active(_, _, id) returned _ {
+    (any api_keys_sql.device_key_rights(device) returned made {
+      device == "{id}" and identical(made, rights)
+    })
+      and any api_keys_sql.revoke_device_keys(_, device, key) returned _ {
+        device == "{id}" and key is none
+      }
+  }
+}
 
 fn add_routes(edit router: http.Router<Text>, mailer: Mailer) {
   from mailer
