@@ -31,9 +31,17 @@ pub fn own_machine(agent: Agent) -> OneMachine { machine_with_id(api_keys_sql.de
 
 // Until `tx` ends, other writes for the machine wait, and so does revoking the agent's key.
 pub fn lock_own_machine(edit tx: Tx, agent: Agent) -> OneMachine {
+  claim if succeeds {
+    any api_keys_sql.lock_device(_, _) returned device { result.has_id(device) }
+  }
+
   machine = machine_with_id(api_keys_sql.lock_device(edit tx, agent))
   _ = error.found(tx.one<Int>("select id from {machine.row()} for update"))
   machine
+}
+
+pub spec fn OneMachine.has_id(self, text: Str) -> Bool {
+  text.to_int() is some(id) and @id == Id<Machines>(id)
 }
 
 fn machine_with_id(id: Str) -> OneMachine {
@@ -68,7 +76,12 @@ pub fn OneMachine.row(self) -> sql.Writable<Machines, sql.Everyone> {
   Machines.rows().where("id = {@id}")
 }
 
-pub fn OneMachine.snapshots(self) -> sql.Writable<Snapshots, sql.Everyone> {
+pub fn OneMachine.snapshots(self) -> sql.Rows<Snapshots> {
+  Snapshots.rows().where("machine_id = {@id}").read_only()
+}
+
+// A claim in main.stet says that the caller has to have locked the machine.
+pub fn OneMachine.writable_snapshots(self) -> sql.Writable<Snapshots, sql.Everyone> {
   Snapshots.rows().restrict_to("machine_id = {@id}")
 }
 

@@ -12,7 +12,7 @@ import server/http
 import server/idempotency_sql
 import server/session
 import server/session_sql
-import ./access
+import ./access { OneMachine }
 import ./admin
 import ./alerts { Mailer }
 import ./database
@@ -20,6 +20,28 @@ import ./machines
 import ./agent_keys
 import ./silence
 import ./snapshots
+
+// Unless a request is the admin's, it only reaches the machine that its key belongs to. Both of
+// these calls fail if the key has been revoked.
+spec fn may_reach(machine: OneMachine) -> Bool {
+  (any api_keys_sql.device_of(_) returned device { machine.has_id(device) })
+    or (any api_keys_sql.lock_device(_, _) returned device { machine.has_id(device) })
+    or access.any_machine called
+}
+
+claim before OneMachine.snapshots(machine) inside http.run_route { may_reach(machine) }
+
+claim before OneMachine.row(machine) inside http.run_route, silence.watch {
+  may_reach(machine) or access.machine_for_job called
+}
+
+claim never uses access.machine_for_job except [silence.watch]
+
+// Only a machine's own agent changes them, in a transaction that has locked its key and its
+// machine.
+claim before OneMachine.writable_snapshots(machine) inside db.change {
+  any access.lock_own_machine(_, _) returned own { own.id == machine.id }
+}
 
 // A key is only made for a machine that's locked and in use, once its other keys have been revoked.
 claim before api_keys_sql.add(_, _, _, _, _, rights, _, _, _) inside idempotency_sql.write {

@@ -30,8 +30,8 @@ fn save_report(agent: Agent, edit tx: Tx, report: Report) {
   known = read_history(edit tx, machine)
   added = report.check(known, Clock.now()) catch refusal { fail explain(refusal) }
   rows = added.map(snapshot => NewRow { machine_id: machine.id, snapshot })
-  _ = tx.insert_all(machine.snapshots(), rows)
-  tx.execute("delete from {machine.snapshots()} where name = any({report.deleted})")
+  _ = tx.insert_all(machine.writable_snapshots(), rows)
+  tx.execute("delete from {machine.writable_snapshots()} where name = any({report.deleted})")
   silence.note_report(edit tx, machine)
 }
 
