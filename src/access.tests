@@ -1,5 +1,6 @@
 import server/access_test { Customer }
-import server/scenarios
+import server/scenarios { anonymous }
+import server/two_worlds
 import ./scenes { enroll, signed_in_admin, taken, with_server }
 
 with scenarios
@@ -25,4 +26,26 @@ test "each route keeps agents apart" {
     :untested("/logout"),
     :untested("/password"),
   ])
+}
+
+test "nobody else can tell what an agent has reported, even from a refusal" {
+  set_time_limit(5m)
+  two_worlds.run(with_server, worlds => {
+    admin = signed_in_admin()
+    (db1, db2, retired) = (enroll(admin, "db1"), enroll(admin, "db2"), enroll(admin, "retired"))
+    _ = admin.post("/machines/{retired.id}/retire", "")
+    _ = worlds.secretly(
+      owner: db1.agent,
+      outsiders: [db2.agent, retired.agent, anonymous()],
+      () => db1.report([
+        taken("secret", "2027-02-27T02:00:00Z"),
+        taken("on secret", "2027-02-28T02:00:00Z", "secret"),
+      ]),
+    )
+
+    // These guess the names. Each would get another answer if it were checked against db1's rows.
+    _ = db2.report([taken("guess", "2027-03-01T02:00:00Z", "secret")])
+    _ = db2.report([], ["secret"])
+    _ = db2.report([taken("secret", "2027-03-01T02:00:00Z")])
+  })
 }
