@@ -12,6 +12,7 @@ import server/http
 import server/idempotency_sql
 import server/session
 import server/session_sql
+import server/tables
 import ./access { OneMachine }
 import ./admin
 import ./alerts { Mailer }
@@ -20,6 +21,14 @@ import ./machines
 import ./agent_keys
 import ./silence
 import ./snapshots
+
+// A new way to get a table's rows would go round the claims below, so it has to be listed here.
+claim never uses tables.Shared.rows except [
+  access.machines_for,
+  OneMachine.row,
+  OneMachine.snapshots,
+  OneMachine.writable_snapshots,
+]
 
 // Unless a request is the admin's, it only reaches the machine that its key belongs to. Both of
 // these calls fail if the key has been revoked.
@@ -42,6 +51,10 @@ claim never uses access.machine_for_job except [silence.watch]
 claim before OneMachine.writable_snapshots(machine) inside db.change {
   any access.lock_own_machine(_, _) returned own { own.id == machine.id }
 }
+
+// Nothing is written but what a report's check has passed.
+claim never uses OneMachine.writable_snapshots except [snapshots.save_changes]
+claim never uses snapshots.save_changes except [snapshots.save_report]
 
 // A key is only made for a machine that's locked and in use, once its other keys have been revoked.
 claim before api_keys_sql.add(_, _, _, _, _, rights, _, _, _) inside idempotency_sql.write {

@@ -7,6 +7,7 @@ import server/row_ids { Id }
 import server/verbs { Verbs }
 import ./access { Admin, Agent, Machines, OneMachine }
 import ./history { History, Snapshot }
+import ./names { Name }
 import ./policy { Policy }
 import ./reports { Refusal, Report }
 import ./retention { Plan }
@@ -26,13 +27,37 @@ pub fn add_routes(edit router: http.Router<Text>) {
 data NewRow is Row { machine_id: Id<Machines>, snapshot: Snapshot }
 
 fn save_report(agent: Agent, edit tx: Tx, report: Report) {
+  // The report is checked against what's on record once the machine is locked, and only what passed
+  // is saved.
+  claim before read_history(_, machine) {
+    any access.lock_own_machine(_, _) returned own { own.id == machine.id }
+  }
+
+  claim before save_changes(_, _, saving, deleting) {
+    deleting == report.deleted and any read_history(_, _) returned on_record {
+      any Report.check(checked, against, _, room) returned passed {
+        checked == report
+          and against == on_record
+          and room == reports.max_per_machine
+          and saving == passed
+      }
+    }
+  }
+
+  claim if succeeds { save_changes returned _ and silence.note_report called }
+
   machine = access.lock_own_machine(edit tx, agent)
   known = read_history(edit tx, machine)
   added = report.check(known, Clock.now()) catch refusal { fail explain(refusal) }
+  save_changes(edit tx, machine, added, report.deleted)
+  silence.note_report(edit tx, machine)
+}
+
+// The rows' ids follow the order of `added`.
+fn save_changes(edit tx: Tx, machine: OneMachine, added: [Snapshot], deleted: [Name]) {
   rows = added.map(snapshot => NewRow { machine_id: machine.id, snapshot })
   _ = tx.insert_all(machine.writable_snapshots(), rows)
-  tx.execute("delete from {machine.writable_snapshots()} where name = any({report.deleted})")
-  silence.note_report(edit tx, machine)
+  tx.execute("delete from {machine.writable_snapshots()} where name = any({deleted})")
 }
 
 fn explain(refusal: Refusal) -> error.Error {
@@ -50,6 +75,15 @@ fn show_any_plan(admin: Admin, id: Id<Machines>) -> Plan {
 }
 
 fn read_plan(machine: OneMachine) -> Plan {
+  claim if succeeds {
+    any retention.plan(_, _) returned made { result == made }
+  }
+
+  claim before retention.plan(snapshots, rules) {
+    (any read_history(_, _) returned on_record { on_record == snapshots })
+      and any Tx.one<Policy>(_, _) returned found { found == some(rules) }
+  }
+
   (current, known) = db.snapshot(tx => {
     (error.found(tx.one<Policy>("select * from {machine.row()}")), read_history(edit tx, machine))
   })
