@@ -46,8 +46,7 @@ claim before OneMachine.row(machine) inside http.run_route, silence.watch {
 
 claim never uses access.machine_for_job except [silence.watch]
 
-// Only a machine's own agent changes them, in a transaction that has locked its key and its
-// machine.
+// Only a machine's own agent changes its snapshots, once it has locked its key and its machine.
 claim before OneMachine.writable_snapshots(machine) inside db.change {
   any access.lock_own_machine(_, _) returned own { own.id == machine.id }
 }

@@ -1,4 +1,5 @@
 import json
+import sim
 import server/scenarios {
   Checkpoint, TestClient, becomes_true, checkpoint, consistently, day, kill, last_as_reply,
   move_clock, set_peer, start,
@@ -86,6 +87,30 @@ test "a retired machine isn't watched" {
     expect allow(admin, db1.id, 60) == 409
     move_clock(day * 2)
     expect mails_settle_at(since, 1) and last_as_reply(since.outgoing_calls("MAIL")).contains("db2")
+  })
+}
+
+test "a report or a new policy that comes as a silence is noticed leaves the machine watched" {
+  set_time_limit(5m)
+  is_report = each(true, false)
+  with_server(() => {
+    (admin, since) = (signed_in_admin(), checkpoint())
+    db1 = enroll(admin, "db1", allowing(3_600))
+    move_clock(1h - 1s)
+    status = simulate(only: [], () => {
+      // The watcher looks every half second, so this comes just before it, with it or just after.
+      scenarios.wait(100ms * Sim.below(20))
+      if is_report { db1.report([]).status() } else { allow(admin, db1.id, 2 * 3_600) }
+    })
+
+    expect status == if is_report { 204 } else { 200 }
+    scenarios.wait(5s)
+    early = since.outgoing_calls("MAIL").size
+    expect early <= 1
+    move_clock(1h - 1m)
+    expect mails_settle_at(since, early)
+    move_clock(2m)
+    expect mails_settle_at(since, early + 1)
   })
 }
 
