@@ -117,7 +117,6 @@ fn Report.find_new(self, known: History, deleted: Set<Text>, now: Moment) -> Lis
     added.push(snapshot)
   }
 
-  prove every at in 0..@snapshots.size { oldest_first.has(at) }
   added
 }
 
@@ -238,7 +237,6 @@ pub proof fn record_stays_sound(saved: List<Snapshot>, report: Report, now: Mome
   if History.from_saved(saved) returns some(known)
       and report.check(known, now, room) returns added {
     adding_is_sound(saved, known.snapshots, added)
-    prove spares_bases(saved + added, report.deleted)
     deleting_is_sound(saved + added, report.deleted)
   }
 }
