@@ -108,6 +108,29 @@ test "buckets follow the policy's time zone, whatever offset the agent writes" {
   })
 }
 
+test "a snapshot from the future can't push out the real ones" {
+  with_server(() => {
+    db1 = enroll(signed_in_admin(), "db1")
+    expect db1.report([taken("fast", "2027-03-01T10:05:00Z")]).text_at("code") == "bad_time"
+    expect db1.report([taken("fast", "2027-03-01T09:55:00Z")]).status() == 204
+  })
+}
+
+test "each of a policy's counts reaches the plan" {
+  with_server(() => {
+    db1 = enroll(signed_in_admin(), "db1", Policy { ..two_days(), daily: 1, weekly: 2, monthly: 3 })
+    _ = db1.report(
+      ["2026-11", "2026-12", "2027-01", "2027-02"].map(
+        month => taken("{month}", "{month}-15T02:00:00Z")
+      )
+    )
+    reasons = db1.plan().keep.map(kept => copy kept.reasons)
+    expect reasons.count(each => each.daily is not none) == 1
+    expect reasons.count(each => each.weekly is not none) == 2
+    expect reasons.count(each => each.monthly is not none) == 3
+  })
+}
+
 test "a misspelled base isn't taken for a full snapshot" {
   with_server(() => {
     db1 = enroll(signed_in_admin(), "db1")
