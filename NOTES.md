@@ -16,7 +16,8 @@
 3. Buckets follow the machine's own time zone, and weeks start on Monday.
 4. Asking twice, with no new report or policy in between, gives the same list.
 5. Every snapshot is either listed for deletion or kept for a reason that's given.
-6. An agent reaches only its own machine's snapshots, and nothing once its key is revoked.
+6. An agent reaches only its own machine's snapshots, and nothing once its key is revoked. A retired
+   machine has no key, and never gets another.
 7. The admin is mailed when an agent has been silent for longer than its policy allows. So every
    machine in use is either watched or has been mailed about.
 8. Every incremental on record has its base on record, which was saved before it and isn't newer. So

@@ -64,23 +64,64 @@ since the service can't protect the base of an incremental that it hasn't heard 
 NOTES.md has the open questions, and the finer rules.
 
 ## What's proved, and what's tested
-**Proved,** of the function that makes a plan, for any snapshots and policy:
+### Proved
+**Of a plan,** for any snapshots and policy:
 - The newest snapshot of each bucket that the policy keeps isn't on the list to delete, and nor is
-  the machine's latest snapshot.
-- No base of a surviving incremental is on that list, directly or through a chain.
-- Each snapshot is on exactly one of the two lists. Each one that's kept has a reason, and every
-  reason is true.
+  the machine's latest snapshot. The buckets that it keeps are those with the most recent snapshots,
+  which are the latest by date unless clocks went back past midnight.
+- No base of a surviving incremental is on that list, directly or through a chain. Wherever in the
+  list an agent stops, nothing that's left has lost its base.
+- Each snapshot is on exactly one of the two lists, and both have the newest first. Each one that's
+  kept has a reason, and every reason is true.
 - A snapshot's buckets are the day, the week from Monday and the month of its date in the policy's
-  time zone. Looking up that zone and its offsets, in a built-in copy of the tz database, is only
-  tested.
+  time zone.
 
-That function can't read the clock or anything else, which the compiler checks, so the same snapshots
-and policy give the same plan.
+The function that makes a plan can't read the clock or anything else, which the compiler checks, so
+the same snapshots and policy give the same plan.
 
-**Checked at run time:** each time that snapshots are read, that they're in order of time, with
-unique names and no loop. The database refuses to hold an incremental without its base.
+**Of a report,** for any record that earlier reports have made:
+- If it's accepted, every incremental still has its base, and the record reads back as a history. Of
+  snapshots with the same time, the one that was saved last counts as the newest.
+- All that it lists as taken is recorded, nothing else is added, and the machine stays within its
+  limit.
+- It passes the check if it keeps the rules in NOTES.md. Near the limit, that counts a new snapshot
+  twice if it's listed twice.
+- Its handler locks the machine, reads the record, checks the report against that and saves just
+  what passed. No other code writes snapshots.
 
-**Only tested:** checking, saving and reading back reports and policies; the order of the lists, and
-of snapshots with the same time; keys, retirement and keeping agents apart; and the mail about
-silence. The tests include a plain model of the plan, races, crashes and outages, and two real
-copies of the server with 64 agents at once and a machine at its limit.
+**Of callers,** for every route:
+- Unless a request is the admin's, it only asks for the rows of the machine that its key belongs to,
+  and only once the key has been looked up and found to be live.
+- A key is only made after its machine has been locked and found to be in use, and its other keys
+  revoked. Retiring a machine revokes its keys.
+
+**Of silence:** when the watcher takes up an overdue machine, it queues a mail in the same
+transaction. That mail goes to the admin, and its job doesn't succeed until the relay has taken it.
+
+**Where the proofs stop:** they know which functions are called, and with what, but not what a SQL
+statement does. So they take on trust that a machine's rows are the ones that its statements select,
+lock, add and delete, in the order that they were saved. They also trust Stet's libraries for keys,
+sessions, jobs and mail, and its copy of the tz database.
+
+### Checked at run time
+The database refuses, whichever route or job sends it:
+- An incremental that has no base, is older than its base or is saved before it, a second snapshot
+  with the same name, and any change to a snapshot.
+- A machine in use that isn't watched, unless its deadline has passed, or that's watched for any
+  other time. A watch can't end before it's due.
+- A report or a new policy for a retired machine, and bringing one back.
+
+Each time that snapshots are read, the server checks that their names are unique and that no base is
+newer than what builds on it.
+
+### Only tested
+- What the SQL statements do, reading and writing JSON, and which error a refused report gets.
+- Time zones' offsets, and that a report is checked against the real clock.
+- Signing in, that a revoked key is refused, and that no reply tells an outsider what an agent has
+  reported.
+- That the watcher runs and nothing else ends a due watch, that each silence is mailed just once, and
+  that a mail is retried.
+
+The tests include plain models of the plan and of keys and silence, races, crashes and outages, a
+scene that's played with and without a secret, and two real copies of the server with 64 agents at
+once and a machine at its limit.
