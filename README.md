@@ -95,8 +95,8 @@ the same snapshots and policy give the same plan.
 - A key is only made after its machine has been locked and found to be in use, and its other keys
   revoked. Retiring a machine revokes its keys.
 
-**Of silence:** when the watcher takes up an overdue machine, it queues a mail in the same
-transaction. That mail goes to the admin, and its job doesn't succeed until the relay has taken it.
+**Of silence:** the step that ends an overdue machine's watch also queues a mail. That mail goes to
+the admin, and its job doesn't succeed until the relay has taken it.
 
 **Where the proofs stop:** they know which functions are called, and with what, but not what a SQL
 statement does. So they take on trust that a machine's rows are the ones that its statements select,
@@ -119,8 +119,8 @@ newer than what builds on it.
 - Time zones' offsets, and that a report is checked against the real clock.
 - Signing in, that a revoked key is refused, and that no reply tells an outsider what an agent has
   reported.
-- That the watcher runs and nothing else ends a due watch, that each silence is mailed just once, and
-  that a mail is retried.
+- That the watcher runs that step, and nothing else ends the watch of a machine in use. That each
+  silence is mailed just once, and that a mail is retried.
 
 The tests include plain models of the plan and of keys and silence, races, crashes and outages, a
 scene that's played with and without a secret, and two real copies of the server with 64 agents at

@@ -30,6 +30,8 @@ claim never uses tables.Shared.rows except [
   OneMachine.writable_snapshots,
 ]
 
+claim never uses tables.Shared.whole except [access.alert_times, access.Machines.column]
+
 // Unless a request is the admin's, it only reaches the machine that its key belongs to. Both of
 // these calls fail if the key has been revoked.
 spec fn may_reach(machine: OneMachine) -> Bool {
