@@ -132,6 +132,23 @@ test "a mail outlasts a restart, and a relay that's down for a week" {
   })
 }
 
+test "a mail that bounced off a mistyped address is sent once that's corrected" {
+  with_server(() => {
+    since = checkpoint()
+    _ = enroll(signed_in_admin(), "db1")
+    set_peer("smtp", :status(550))
+    move_clock(day)
+    expect becomes_true(5s, () => not since.outgoing_calls("RCPT").is_empty())
+    scenarios.wait(1s)
+
+    kill()
+    set_peer("smtp", :ok)
+    start(["ADMIN_EMAIL=corrected@example.com"])
+    move_clock(1h)
+    expect becomes_true(5s, () => since.outgoing_calls("MAIL corrected@example.com").size == 1)
+  })
+}
+
 test "the admin is mailed whatever fails as the silence is noticed" {
   set_time_limit(5m)
   with_server(() => {
