@@ -149,6 +149,29 @@ test "a mail that bounced off a mistyped address is sent once that's corrected" 
   })
 }
 
+test "a mail outlasts every kind of refusal" {
+  set_time_limit(120s)
+  with_server(() => {
+    since = checkpoint()
+    _ = enroll(signed_in_admin(), "db1")
+    for code in [
+      421, 450, 451, 452, 455, 500, 501, 503, 521, 530, 535, 550, 551, 552, 553, 554, 556,
+    ] {
+      set_peer("smtp", :status(code))
+      this_try = checkpoint()
+      move_clock(day)
+      expect becomes_true(2m, () => not this_try.outgoing_calls("RCPT").is_empty())
+      scenarios.wait(1s)
+    }
+
+    set_peer("smtp", :ok)
+    move_clock(1h)
+    expect becomes_true(2m, () => not since.outgoing_calls("MAIL").is_empty())
+    move_clock(1h)
+    expect mails_settle_at(since, 1)
+  })
+}
+
 test "the admin is mailed whatever fails as the silence is noticed" {
   set_time_limit(5m)
   with_server(() => {
