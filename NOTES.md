@@ -45,8 +45,8 @@
 - Only an accepted report ends a silence, and asking for a plan doesn't. A new machine's silence
   counts from when it was added.
 - Each silence is mailed once, unless a new policy allows it and it then outlasts that too. The mail
-  waits for as long as the relay is down, and is sent even if the agent has since come back. If the
-  relay refuses it for good, that's logged and it's given up.
+  is tried again for as long as the relay is down or refuses it, each time for the current
+  `ADMIN_EMAIL`. It's sent even if the agent has since come back or been retired.
 - A retired machine keeps its snapshots and its policy, which can't be changed. Its name is free.
 - There's one admin. Starting with a new `ADMIN_EMAIL` shuts the last one out, which is also the way
   back in after a forgotten password. Agents keep their keys.

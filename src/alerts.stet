@@ -44,7 +44,7 @@ fn open_relay() -> mail.Relay {
   mail.relay_plain("SMTP") catch _ { mail.relay("SMTP") }
 }
 
-// Runs until the server stops. A mail waits for as long as the relay is down.
+// Runs until the server stops. A mail waits for as long as the relay is down or refuses it.
 pub fn Mailer.send_alerts(self) {
   options = jobs.Options { give_up: :not_ever }
   Alerts {}.run_calls(:one_peer, (_: Text, job: jobs.Job<Silence>) => @send(job), options)
@@ -62,7 +62,11 @@ fn Mailer.send(self, job: jobs.Job<Silence>) {
     text: job.value.describe(),
   }
 
-  jobs.require_sent(mail.try_send_smtp(@relay, job.idempotency_key, message))
+  match mail.try_send_smtp(@relay, job.idempotency_key, message) {
+    // A full mailbox or a wrong address can be put right, and this silence gets no other mail.
+    :give_up(refusal, _) => fail refusal
+    verdict => jobs.require_sent(verdict)
+  }
 }
 
 fn Silence.describe(self) -> Text {
