@@ -1,6 +1,8 @@
 // What the scenes share. A scene runs the real server beside an empty database, on a simulated
 // network and a clock that starts on Monday 2027-03-01, just after 09:00 UTC.
 import json
+import sql
+import tasks
 import time
 import server/db { Schema }
 import server/scenarios { Reply, TestClient, anonymous, as_user }
@@ -71,3 +73,21 @@ pub fn TestMachine.report(
 pub fn TestMachine.plan(self) -> Plan { json.decode<Plan>(@agent.get("/plan").body) }
 
 pub fn TestMachine.kept(self) -> List<Text> { @plan().keep.map(kept => copy kept.name) }
+
+// Takes a lock in the database, begins `requests` and frees the lock two seconds later.
+pub fn held_up_by<R: Owned>(lock: sql.Statement, requests: concurrent fn() -> R) -> R {
+  with db.Pool = db.new_pool(), db.Db = test_db.of_scene() {
+    (_, replies) = tasks.all(
+      () => db.transaction_no_retry(tx => {
+        tx.execute(lock)
+        scenarios.wait(2_100ms)
+      }),
+      () => {
+        scenarios.wait(100ms)
+        requests()
+      },
+    )
+
+    replies
+  }
+}

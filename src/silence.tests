@@ -5,7 +5,7 @@ import server/scenarios {
   move_clock, set_peer, start,
 }
 import ./policy { Policy, SilenceSeconds }
-import ./scenes { admin_email, enroll, signed_in_admin, taken, two_days, with_server }
+import ./scenes { admin_email, enroll, held_up_by, signed_in_admin, taken, two_days, with_server }
 
 with scenarios
 
@@ -111,6 +111,16 @@ test "a report or a new policy that comes as a silence is noticed leaves the mac
     expect mails_settle_at(since, early)
     move_clock(2m)
     expect mails_settle_at(since, early + 1)
+  })
+}
+
+test "a policy that's being saved as a silence is noticed doesn't repeat its mail" {
+  with_server(() => {
+    (admin, since) = (signed_in_admin(), checkpoint())
+    db1 = enroll(admin, "db1", allowing(3_600))
+    move_clock(1h - 1s)
+    expect held_up_by("select from st_member for update", () => allow(admin, db1.id, 3_600)) == 200
+    expect mails_settle_at(since, 1)
   })
 }
 
