@@ -1,7 +1,6 @@
 // What the scenes share. A scene runs the real server beside an empty database, on a simulated
 // network and a clock that starts on Monday 2027-03-01, just after 09:00 UTC.
 import json
-import sql
 import tasks
 import time
 import server/db { Schema }
@@ -74,12 +73,19 @@ pub fn TestMachine.plan(self) -> Plan { json.decode<Plan>(@agent.get("/plan").bo
 
 pub fn TestMachine.kept(self) -> List<Text> { @plan().keep.map(kept => copy kept.name) }
 
+// A write waits for its caller's row, and then for its machine's.
+pub type Lock = callers | machines
+
 // Takes a lock in the database, begins `requests` and frees the lock two seconds later.
-pub fn held_up_by<R: Owned>(lock: sql.Statement, requests: concurrent fn() -> R) -> R {
+pub fn held_up_by<R: Owned>(lock: Lock, requests: concurrent fn() -> R) -> R {
   with db.Pool = db.new_pool(), db.Db = test_db.of_scene() {
     (_, replies) = tasks.all(
       () => db.transaction_no_retry(tx => {
-        tx.execute(lock)
+        match lock {
+          :callers => tx.execute("select from st_member, st_key for update")
+          :machines => tx.execute("select from machine for update")
+        }
+
         scenarios.wait(2_100ms)
       }),
       () => {

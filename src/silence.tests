@@ -1,11 +1,14 @@
 import json
 import sim
+import time
 import server/scenarios {
   Checkpoint, TestClient, becomes_true, checkpoint, consistently, day, kill, last_as_reply,
   move_clock, set_peer, start,
 }
 import ./policy { Policy, SilenceSeconds }
-import ./scenes { admin_email, enroll, held_up_by, signed_in_admin, taken, two_days, with_server }
+import ./scenes {
+  Lock, admin_email, enroll, held_up_by, signed_in_admin, taken, two_days, with_server,
+}
 
 with scenarios
 
@@ -119,8 +122,29 @@ test "a policy that's being saved as a silence is noticed doesn't repeat its mai
     (admin, since) = (signed_in_admin(), checkpoint())
     db1 = enroll(admin, "db1", allowing(3_600))
     move_clock(1h - 1s)
-    expect held_up_by("select from st_member for update", () => allow(admin, db1.id, 3_600)) == 200
+    expect held_up_by(:callers, () => allow(admin, db1.id, 3_600)) == 200
     expect mails_settle_at(since, 1)
+  })
+}
+
+test "a request that's held up near a deadline takes effect when it's saved, and not when it began" {
+  set_time_limit(120s)
+  new_limit: SilenceSeconds? = each(none, some(3_599), some(3_600))
+  lock = each(Lock.all)
+  early_by = each(3s, 2s, 1s, 0s)
+  with_server(() => {
+    (admin, since) = (signed_in_admin(), checkpoint())
+    db1 = enroll(admin, "db1", allowing(3_600))
+    move_clock(1h - early_by)
+    began = Moment.from_ms(checkpoint().at)
+    if new_limit is some(seconds) {
+      expect held_up_by(lock, () => allow(admin, db1.id, seconds)) == 200
+      expect mails_settle_at(since, 1)
+    } else {
+      expect held_up_by(lock, () => db1.report([]).status()) == 204
+      saved_at = time.parse(admin.get("/machines/{db1.id}").text_at("last_report_at"))
+      expect saved_at is some(moment) and began + 2s <= moment <= began + 3s
+    }
   })
 }
 
