@@ -141,5 +141,18 @@ pub Migrations is db.Schema {
             old.max_silence_seconds))
         """,
     ).ignorable(),
+
+    // A deadline may pass while a transaction waits for its locks, which now() doesn't show.
+    db_rules.on_update(
+      "unwatched_is_overdue_at_commit",
+      "machine",
+      """
+        new.alert_at is not null or new.retired_at is not null or exists (
+          select 1 from machine where id = new.id and (alert_at is not null
+            or coalesce(last_report_at, added_at) + max_silence_seconds * interval '1 second'
+              <= clock_timestamp()))
+        """,
+    ).ignorable(),
+    db_rules.drop("unwatched_is_overdue").ignorable(),
   ]
 }

@@ -76,9 +76,10 @@ test "the database refuses to stop watching a machine, or to watch for the wrong
     // Once the admin has been told, a report or a longer policy has to start the watch again.
     move_clock(day)
     expect becomes_true(5s, () => test_db.rows("select alert_at from machine")[0][0] is none)
-    expect outcome("update machine set last_report_at = now()") == broke("unwatched_is_overdue")
+    expect outcome("update machine set last_report_at = now()")
+      == broke("unwatched_is_overdue_at_commit")
     expect outcome("update machine set max_silence_seconds = 2 * 86400")
-      == broke("unwatched_is_overdue")
+      == broke("unwatched_is_overdue_at_commit")
     expect db1.report([]).status() == 204
   })
 }

@@ -1,6 +1,7 @@
 // Notices agents that have stopped reporting. A machine's `alert_at` is when its silence becomes
 // too long. It's null once that silence has been noticed, or the machine is retired. All of these
-// times are by the database's clock, which every copy of the server shares.
+// times are by the database's clock, which every copy of the server shares. Read it with
+// clock_timestamp(), since now() is when the transaction began, before it waited for its locks.
 import sql
 import server/db { Tx }
 import server/row
@@ -16,14 +17,15 @@ pub fn start_watching(edit tx: Tx, machine: OneMachine) {
 }
 
 pub fn note_report(edit tx: Tx, machine: OneMachine) {
-  tx.must_change("update {machine.row()} set last_report_at = now()")
+  tx.must_change("update {machine.row()} set last_report_at = clock_timestamp()")
   start_watching(edit tx, machine)
 }
 
 // A silence that the admin has been told of is only watched again if the new policy allows it.
 pub fn note_new_policy(edit tx: Tx, machine: OneMachine) {
   tx.execute("""
-    update {machine.row()} set alert_at = {deadline} where alert_at is not null or {deadline} > now()
+    update {machine.row()} set alert_at = {deadline}
+    where alert_at is not null or {deadline} > clock_timestamp()
     """)
 }
 
