@@ -34,8 +34,8 @@ class Relay(socketserver.StreamRequestHandler):
             self.wfile.write(b"250 ok\r\n")
 
 
-def call(method, path, token="", body=None, copy=0, expected=None):
-    """Returns the reply's JSON. Its status has to be `expected`, or else a success."""
+def send(method, path, token="", body=None, copy=0):
+    """Returns the reply's status and body."""
     headers = {"content-type": "application/json"}
     if token:
         headers["authorization"] = f"Bearer {token}"
@@ -45,9 +45,14 @@ def call(method, path, token="", body=None, copy=0, expected=None):
         reply = urllib.request.urlopen(request, timeout=60)
     except urllib.error.HTTPError as refusal:
         reply = refusal
-    text = reply.read()
-    is_expected = reply.status == expected if expected else reply.status < 300
-    assert is_expected, (method, path, reply.status, text[:300])
+    return reply.status, reply.read()
+
+
+def call(method, path, token="", body=None, copy=0, expected=None):
+    """Returns the reply's JSON. Its status has to be `expected`, or else a success."""
+    status, text = send(method, path, token, body, copy)
+    is_expected = status == expected if expected else status < 300
+    assert is_expected, (method, path, status, text[:300])
     return json.loads(text) if text.startswith(b"{") else None
 
 
@@ -115,6 +120,29 @@ def test_many_agents_at_once(admin):
             assert kept == [f"n{night}" for night in range(20, 6, -1)], kept
 
 
+def test_a_busy_agent_is_shut_out(admin):
+    def report_until_refused(key, copy):
+        give_up_at = time.monotonic() + 40
+        while time.monotonic() < give_up_at:
+            status, _ = send("POST", "/reports", key, {}, copy)
+            if status != 204:
+                return status
+
+    path = f"/machines/{call('POST', '/machines', admin, {'name': 'busy', 'policy': POLICY})['id']}"
+    password = {"password": ADMIN["password"]}
+    reply = call("POST", f"{path}/key", admin, password)
+    for action, body in [("key", password), ("retire", None)]:
+        with ThreadPoolExecutor(64) as pool:
+            agents = [pool.submit(report_until_refused, reply["key"], n % 2) for n in range(64)]
+            time.sleep(1)
+            began = time.monotonic()
+            reply = call("POST", f"{path}/{action}", admin, body)
+            took = time.monotonic() - began
+        assert took < 10, f"{action} took {took:.1f} s"
+        statuses = {agent.result() for agent in agents}
+        assert statuses == {401}, statuses
+
+
 def test_two_copies_send_one_mail(admin):
     enroll(admin, "quiet", max_silence_seconds=1)
     mail = mails.get(timeout=30)
@@ -137,7 +165,12 @@ def main():
         for copy in range(len(servers)):
             wait_until_up(copy)
         admin = call("POST", "/login", body=ADMIN)["token"]
-        for test in [test_two_copies_send_one_mail, test_many_agents_at_once, test_a_full_machine]:
+        for test in [
+            test_two_copies_send_one_mail,
+            test_many_agents_at_once,
+            test_a_busy_agent_is_shut_out,
+            test_a_full_machine,
+        ]:
             began = time.monotonic()
             test(admin)
             print(f"{test.__name__} took {time.monotonic() - began:.1f} s", flush=True)
