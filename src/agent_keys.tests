@@ -1,8 +1,9 @@
 import json
 import tasks
-import server/scenarios { anonymous, count_writes_containing, move_clock }
+import server/scenarios { anonymous, checkpoint, count_writes_containing, move_clock }
 import ./scenes {
-  admin_password, agent_with_key, enroll, post_machine, signed_in_admin, with_server,
+  admin_password, agent_with_key, Lock, enroll, held_up_by, post_machine, signed_in_admin,
+  with_server,
 }
 
 with scenarios
@@ -96,5 +97,35 @@ test "a key that's made while its machine is being retired doesn't work" {
 
     kept = admin.get("/machines/{db1.id}/plan").int_at("keep.size")
     expect (reported.status(), kept) is (204, 1) | (401, 0)
+  })
+}
+
+type Write = report | set_policy | replace_key | retire
+
+test "writes that queue for a machine never deadlock, and leave at most one key" {
+  set_time_limit(120s)
+  writes = [each(Write.all), each(Write.all)]
+  with_server(() => {
+    (admin, since) = (signed_in_admin(), checkpoint())
+    db1 = enroll(admin, "db1")
+    replies = held_up_by(Lock.machines, () => tasks.map_index(writes.size, at => {
+      scenarios.wait(500ms * at)
+      match writes[at] {
+        :report => db1.report([])
+        :set_policy => admin.put("/machines/{db1.id}/policy", json.encode(scenes.two_days()))
+        :replace_key => admin.post("/machines/{db1.id}/key", "")
+        :retire => admin.post("/machines/{db1.id}/retire", "")
+      }
+    }))
+
+    expect not since.was_logged("deadlock")
+    var agents: List<scenarios.TestClient> = [db1.agent]
+    for reply in replies {
+      expect reply.status() is 200 | 201 | 204 | 401 | 409
+      if reply.status() == 201 { agents.push(agent_with_key("db1", reply.text_at("key"))) }
+    }
+
+    expect agents.count(agent => agent.get("/plan").status() == 200)
+      == if writes.has(:retire) { 0 } else { 1 }
   })
 }

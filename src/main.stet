@@ -69,6 +69,12 @@ claim before api_keys_sql.add(_, _, _, _, _, rights, _, _, _) inside idempotency
   }
 }
 
+// A report locks its key and then its machine. If revoking took them the other way round, an agent
+// could keep its key by making that deadlock.
+claim before api_keys_sql.revoke_device_keys(_, _, _) inside db.change, idempotency_sql.write {
+  access.machines_for never called and OneMachine.row never called
+}
+
 fn add_routes(edit router: http.Router<Text>, mailer: Mailer) {
   from mailer
 
