@@ -3,12 +3,13 @@ import error
 import server/account
 import server/api_keys_sql
 import server/auth
-import server/http { MaybeStaff, Request, Response }
+import server/db { Tx }
+import server/http { MaybeStaff, Request, Response, SignedIn }
 import server/idempotency_sql
 import server/members
 import server/row_ids { Id }
 import server/verbs { Verbs }
-import ./access { Machines }
+import ./access { Admin, Machines }
 import ./database { accounts }
 import ./machines
 
@@ -29,19 +30,15 @@ fn replace_key(user: MaybeStaff<Text>, request: Request, id: Id<Machines>) -> Re
     accounts,
     password_grace,
   )
-  idempotency_sql.write(request, caller, tx => {
-    _ = machines.lock_active(edit tx, admin, id)
-    api_keys_sql.revoke_device_keys(edit tx, "{id}")
-    token = auth.new_prefixed_token("agent_")
-    options = api_keys_sql.Options { sessions: accounts.sessions() }
-    _ = api_keys_sql.add(
-      edit tx,
-      caller,
-      "agent",
-      token,
-      options,
-      api_keys_sql.device_key_rights("{id}"),
-    )
-    http.json_with_token(201, "key", token)
-  })
+  idempotency_sql.write(request, caller, tx => issue_key(edit tx, admin, caller, id))
+}
+
+fn issue_key(edit tx: Tx, admin: Admin, caller: SignedIn<Text>, id: Id<Machines>) -> Response {
+  machines.revoke_keys(edit tx, admin, id)
+  _ = machines.lock_active(edit tx, admin, id)
+  token = auth.new_prefixed_token("agent_")
+  options = api_keys_sql.Options { sessions: accounts.sessions() }
+  rights = api_keys_sql.device_key_rights("{id}")
+  _ = api_keys_sql.add(edit tx, caller, "agent", token, options, rights)
+  http.json_with_token(201, "key", token)
 }

@@ -71,11 +71,18 @@ fn retire(admin: Admin, edit tx: Tx, id: Id<Machines>) {
     }
   }
 
+  revoke_keys(edit tx, admin, id)
   tx.must_change("""
     update {access.machines_for(admin)} set retired_at = coalesce(retired_at, now()), alert_at = null
     where id = {id}
     """)
+}
 
+// Call this before locking the machine. Until `tx` ends, nobody else can change its keys, so none
+// is added behind the revocation.
+pub fn revoke_keys(edit tx: Tx, _: Admin, id: Id<Machines>) {
+  lock_name = "keys of machine {id}"
+  tx.execute("select pg_advisory_xact_lock(hashtextextended(current_schema() || {lock_name}, 0))")
   api_keys_sql.revoke_device_keys(edit tx, "{id}")
 }
 

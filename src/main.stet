@@ -70,10 +70,12 @@ claim before api_keys_sql.add(_, _, _, _, _, rights, _, _, _) inside idempotency
 }
 
 // A report locks its key and then its machine. If revoking took them the other way round, an agent
-// could keep its key by making that deadlock.
-claim before api_keys_sql.revoke_device_keys(_, _, _) inside db.change, idempotency_sql.write {
+// could keep its key by making that deadlock. Each function here is a whole transaction.
+claim before api_keys_sql.revoke_device_keys(_, _, _) inside machines.retire, agent_keys.issue_key {
   access.machines_for never called and OneMachine.row never called
 }
+
+claim never uses api_keys_sql.revoke_device_keys except [machines.revoke_keys]
 
 fn add_routes(edit router: http.Router<Text>, mailer: Mailer) {
   from mailer
