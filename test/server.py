@@ -79,6 +79,25 @@ def in_batches(items):
     return [items[at:at + MAX_PER_REPORT] for at in range(0, len(items), MAX_PER_REPORT)]
 
 
+def test_a_new_machine_brings_its_backlog(admin):
+    for n in range(40):
+        nightly = [snapshot(f"n{at}", at, f"n{at - 1}" if at % 5 else None) for at in range(50)]
+        call("POST", "/reports", enroll(admin, f"settled {n}"), {"snapshots": nightly})
+    # Autovacuum does this within a minute. Postgres then expects no rows for the next machine.
+    subprocess.run(["psql", "-qc", "analyze snapshot", os.environ["DATABASE_URL"]], check=True)
+
+    key = enroll(admin, "backlog", daily=1, weekly=0, monthly=0)
+    backlog = [snapshot(f"s{at}", at, f"s{at - 1}" if at % 100 else None) for at in range(30_000)]
+    began = time.monotonic()
+    for batch in in_batches(backlog):
+        call("POST", "/reports", key, {"snapshots": batch})
+    for batch in in_batches(call("GET", "/plan", key)["delete"]):
+        call("POST", "/reports", key, {"deleted": batch})
+    took = time.monotonic() - began
+    assert took < 15, f"it took {took:.1f} s"
+    assert len(call("GET", "/plan", key)["keep"]) == 100
+
+
 def test_a_full_machine(admin):
     key = enroll(admin, "full", daily=1, weekly=0, monthly=0)
     # JSON doubles each quote, so these names make the largest requests and replies.
@@ -167,6 +186,7 @@ def main():
         admin = call("POST", "/login", body=ADMIN)["token"]
         for test in [
             test_two_copies_send_one_mail,
+            test_a_new_machine_brings_its_backlog,
             test_many_agents_at_once,
             test_a_busy_agent_is_shut_out,
             test_a_full_machine,
