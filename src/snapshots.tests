@@ -1,6 +1,7 @@
 import json
 import tasks
 import server/scenarios { day, kill, move_clock, start }
+import server/test_db
 import ./reports { Taken }
 import ./scenes { enroll, signed_in_admin, taken, two_days, with_server }
 
@@ -198,5 +199,62 @@ test "a report is saved whole or not at all, and can be sent again, whatever fai
       or (reply.end is not :status(204)
         and after.delete == []
         and after.keep.map(kept => copy kept.name) == ["old"])
+  })
+}
+
+// ## What saving costs
+// Postgres chooses a plan by what it last learned of the table, and may keep it for a connection.
+
+fn chain_of(size: Int) -> List<Snapshot> {
+  List.filled_by(size, at => Snapshot {
+    name: "s{at}",
+    taken_at: Moment.epoch(),
+    base: if at > 0 { some("s{at - 1}") } else { none },
+  })
+}
+
+fn count_rows_read(edit tx: Tx) -> Int {
+  tx.one<Int>("""
+    select coalesce(seq_tup_read + idx_tup_fetch, 0) from pg_stat_xact_user_tables
+    where relname = 'snapshot'
+    """)
+    else panic("there's no such table")
+}
+
+// Saves a chain and deletes it again, and returns how many rows that read.
+fn cost_of_chain(edit tx: Tx, machine: OneMachine, size: Int) -> Int {
+  (added, before) = (chain_of(size), count_rows_read(edit tx))
+  save_changes(edit tx, machine, added, [])
+  save_changes(edit tx, machine, [], added.map(snapshot => Name(copy snapshot.name)))
+  count_rows_read(edit tx) - before
+}
+
+test "saving reads a few rows for each snapshot, whatever Postgres expects of the table" {
+  set_time_limit(120s)
+  (others, rows_each) = each((0, 0), (1, 1), (1, 90), (40, 50), (500, 1), (500, 2))
+  earlier_reports = each(0, 10)
+  with_server(() => {
+    machine = access.machine_for_job("{enroll(signed_in_admin(), "db1").id}")
+    with db.Pool = db.new_pool(), db.Db = test_db.of_scene() {
+      db.transaction(tx => {
+        tx.execute("""
+          with other as (
+            insert into machine
+              (name, daily, weekly, monthly, time_zone, max_silence_seconds, alert_at)
+            select n, 1, 0, 0, 'UTC', 60, now() + interval '60 seconds'
+            from generate_series(1, {others}::int) n returning id)
+          insert into snapshot (machine_id, name, taken_at)
+          select id, n, now() from other, generate_series(1, {rows_each}::int) n
+          """)
+        tx.execute("analyze snapshot")
+      })
+
+      cost = db.transaction(tx => {
+        for _ in 0..earlier_reports { _ = cost_of_chain(edit tx, machine, 2) }
+        cost_of_chain(edit tx, machine, 1_000)
+      })
+
+      expect 1_000 <= cost <= 20_000
+    }
   })
 }
