@@ -154,5 +154,42 @@ pub Migrations is db.Schema {
         """,
     ).ignorable(),
     db_rules.drop("unwatched_is_overdue").ignorable(),
+
+    // Postgres expects no rows for a new machine, so it may look up a name by any index that starts
+    // with machine_id, and read all of the machine's rows each time. The only one that does is now
+    // for statements that say `id > 0`, which is true of every row.
+    db.step(
+      "index_snapshot_by_name",
+      "create unique index concurrently if not exists snapshot_by_name on snapshot (name, machine_id)",
+    ).ignorable(),
+    db.step(
+      "index_incremental_by_base",
+      """
+        create index concurrently if not exists incremental_by_base on snapshot (base, machine_id)
+          where base is not null
+        """,
+    ).ignorable(),
+    db.step(
+      "index_snapshot_by_machine",
+      """
+        create index concurrently if not exists snapshot_by_machine on snapshot (machine_id, id)
+          where id > 0
+        """,
+    ).ignorable(),
+    db.step(
+      "drop_indexes_by_machine",
+      """
+        alter table snapshot
+          drop constraint snapshot_machine_id_base_fkey,
+          drop constraint snapshot_machine_id_name_key;
+        drop index snapshot_by_base;
+        alter table snapshot add constraint base_is_on_record
+          foreign key (base, machine_id) references snapshot (name, machine_id) not valid
+        """,
+    ).ignorable(),
+    db.step(
+      "validate_base_is_on_record",
+      "alter table snapshot validate constraint base_is_on_record",
+    ).ignorable(),
   ]
 }

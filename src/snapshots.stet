@@ -55,6 +55,10 @@ fn save_report(agent: Agent, edit tx: Tx, report: Report) {
 
 // The rows' ids follow the order of `added`.
 fn save_changes(edit tx: Tx, machine: OneMachine, added: [Snapshot], deleted: [Name]) {
+  // A connection keeps its plans, so one that scanned a small table would do that for each row of a
+  // large report. Ruling scans out can inflate a plan's cost, which would set off the JIT.
+  tx.execute("select set_config('enable_seqscan', 'off', true), set_config('jit', 'off', true)")
+
   rows = added.map(snapshot => NewRow { machine_id: machine.id, snapshot })
   _ = tx.insert_all(machine.writable_snapshots(), rows)
   tx.execute("delete from {machine.writable_snapshots()} where name = any({deleted})")
@@ -92,7 +96,8 @@ fn read_plan(machine: OneMachine) -> Plan {
 }
 
 fn read_history(edit tx: Tx, machine: OneMachine) -> History {
-  saved = tx.all<Snapshot>("select * from {machine.snapshots()} order by id")
+  // The index snapshot_by_machine is only used with this condition.
+  saved = tx.all<Snapshot>("select * from {machine.snapshots()} where id > 0 order by id")
   History.from_saved(saved)
     else panic("a base is saved first, and isn't newer than what builds on it")
 }
