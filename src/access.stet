@@ -35,6 +35,8 @@ pub fn lock_own_machine(edit tx: Tx, agent: Agent) -> OneMachine {
     any api_keys_sql.lock_device(_, _) returned device { result.has_id(device) }
   }
 
+  claim if succeeds { OneMachine.row called and Tx.one<Int> returned some(_) }
+
   machine = machine_with_id(api_keys_sql.lock_device(edit tx, agent))
   _ = error.found(tx.one<Int>("select id from {machine.row()} for update"))
   machine

@@ -30,6 +30,12 @@ pub fn add(edit tx: Tx, silence: Silence) {
 pub type Mailer { relay: mail.Relay, sender: Address, admin: Address }
 
 pub fn Mailer.from_settings() -> Mailer {
+  claim if succeeds {
+    any address_in(setting) returned address {
+      setting == "ADMIN_EMAIL" and result.admin == address
+    }
+  }
+
   Mailer { admin: address_in("ADMIN_EMAIL"), sender: address_in("MAIL_FROM"), relay: open_relay() }
 }
 

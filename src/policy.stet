@@ -24,5 +24,7 @@ pub Policy is Json
 pub Policy is Row
 
 pub fn Policy.zone(self) -> Zone {
+  claim tzdata.load(@time_zone) == some(result)
+
   tzdata.load(@time_zone) else panic("a ZoneName names a zone")
 }

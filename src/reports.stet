@@ -30,7 +30,12 @@ pub table Problem    | status: u16 | explanation: Literal {
 // `field` is the part of the report that's at fault, such as snapshots[2].
 pub data Refusal { problem: Problem, field: Text }
 
-fn Taken.snapshot(self) -> Snapshot { Snapshot { name: @name, taken_at: @taken_at, base: @base } }
+fn Taken.snapshot(self) -> Snapshot {
+  // The claims below use this too, so a slip here wouldn't show in them.
+  claim result.name == @name and result.taken_at == @taken_at and result.base == @base
+
+  Snapshot { name: @name, taken_at: @taken_at, base: @base }
+}
 
 // Checks the whole report, and returns the snapshots that are new, in the order to save them.
 // What's already on record is skipped, so it's safe to send a report twice.

@@ -35,9 +35,10 @@ fn save_report(agent: Agent, edit tx: Tx, report: Report) {
 
   claim before save_changes(_, _, saving, deleting) {
     deleting == report.deleted and any read_history(_, _) returned on_record {
-      any Report.check(checked, against, _, room) returned passed {
+      any Report.check(checked, against, now, room) returned passed {
         checked == report
           and against == on_record
+          and Clock.now returned now
           and room == reports.max_per_machine
           and saving == passed
       }
@@ -55,6 +56,12 @@ fn save_report(agent: Agent, edit tx: Tx, report: Report) {
 
 // The rows' ids follow the order of `added`.
 fn save_changes(edit tx: Tx, machine: OneMachine, added: [Snapshot], deleted: [Name]) {
+  claim before Tx.insert_all<access.Snapshots, sql.Everyone, NewRow>(_, _, inserted, _) {
+    inserted.size == added.size and every at, row in inserted { row.snapshot == added[at] }
+  }
+
+  claim if succeeds { Tx.insert_all returned _ }
+
   // A connection keeps its plans, so one that scanned a small table would do that for each row of a
   // large report. Ruling scans out can inflate a plan's cost, which would set off the JIT.
   tx.execute("select set_config('enable_seqscan', 'off', true), set_config('jit', 'off', true)")
@@ -72,7 +79,13 @@ fn explain(refusal: Refusal) -> error.Error {
   )
 }
 
-fn show_own_plan(agent: Agent) -> Plan { read_plan(access.own_machine(agent)) }
+fn show_own_plan(agent: Agent) -> Plan {
+  claim if succeeds {
+    any read_plan(_) returned made { result == made }
+  }
+
+  read_plan(access.own_machine(agent))
+}
 
 fn show_any_plan(admin: Admin, id: Id<Machines>) -> Plan {
   read_plan(access.any_machine(admin, id))
@@ -96,6 +109,10 @@ fn read_plan(machine: OneMachine) -> Plan {
 }
 
 fn read_history(edit tx: Tx, machine: OneMachine) -> History {
+  claim if succeeds {
+    any Tx.all<Snapshot>(_, _) returned rows { is_permutation(result.snapshots, rows) }
+  }
+
   // The index snapshot_by_machine is only used with this condition.
   saved = tx.all<Snapshot>("select * from {machine.snapshots()} where id > 0 order by id")
   History.from_saved(saved)
