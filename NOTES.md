@@ -7,6 +7,17 @@
 - **Does a new policy wait for the next report?** The spec says that asking twice with no report in
   between gives the same list. Here a new policy applies at once, and is the one exception.
   Otherwise an agent would be told to delete what the admin had just asked to keep.
+- **Should a deleted snapshot be remembered?** Here it's forgotten, so that its name can be used
+  again. But an old report that arrives late, with no idempotency key, then puts it back on record. If
+  it was lost, and is the newest in its bucket, a real one is listed for deletion in its place. The
+  alternative is to keep each deleted name and time, and skip them in later reports.
+- **What should happen to a machine that reaches 100,000 snapshots?** Here its new ones are refused,
+  and the admin is mailed once that counts as silence. If they're all one chain, nothing is listed for
+  deletion, so its agent has to give up one that's kept to make room for a new full snapshot. The
+  alternative is to let full snapshots go a little over the limit.
+- **Should agents have a rate limit?** Here they're trusted, and have none. A full machine's plan can
+  take 350 MB to make, and each idempotency key is stored for a day. So one agent that asks many times
+  at once can slow the others by seconds, until its key is revoked.
 
 ## Rules that must always hold
 1. The newest snapshot of each daily, weekly and monthly bucket that the policy keeps survives, and

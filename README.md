@@ -52,7 +52,7 @@ since the service can't protect the base of an incremental that it hasn't heard 
 
 | Route | Who | |
 |-|-|-|
-| `POST /reports` | Agent | Takes `snapshots` and `deleted`, or `{}` to show that it's alive. It's safe to send again. A refusal has a `code`, and the `field` at fault |
+| `POST /reports` | Agent | Takes `snapshots` and `deleted`, or `{}` to show that it's alive. It's safe to send again until the next report. After that it needs its first `Idempotency-Key` header, which lasts a day. A refusal has a `code`, and the `field` at fault |
 | `GET /plan` | Agent | What to delete, and why the rest is kept |
 | `POST /login`, `/logout`, `/password` | Admin | The last takes `password` and `new_password` |
 | `POST /machines`, `GET /machines`, `GET /machines/:id` | Admin | The list has 100 to a page. Pass its `next` as `?after=` |

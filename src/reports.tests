@@ -59,6 +59,11 @@ test "a deletion makes room in the same report" {
   expect outcome(copy three, ["b"]) == "c d e"
 }
 
+// The claim that a valid report is accepted leaves this case out.
+test "a snapshot that's listed twice only needs room for one" {
+  expect outcome([taken("c", 30), taken("d", 40), taken("c", 30), taken("d", 40)]) == "c d"
+}
+
 type Letter = a | b | c | d
 type Second = u8 where it <= 2
 data Step { taken: List<(Letter, Second, Letter?)>, deleted: Letter? }

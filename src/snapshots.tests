@@ -84,6 +84,24 @@ test "a snapshot that was lost gives its place to the next newest" {
   })
 }
 
+test "a report that's sent again after a later one only changes nothing if it has its first key" {
+  has_key = each(true, false)
+  with_server(() => {
+    db1 = enroll(signed_in_admin(), "db1")
+    body = `{"snapshots":[{"name":"a","taken_at":"2027-02-28T01:00:00Z"},{"name":"lost","taken_at":"2027-02-28T02:00:00Z"}]}`
+    agent = if has_key {
+      db1.agent.with_header("idempotency-key", "the-first-report")
+    } else {
+      copy db1.agent
+    }
+
+    expect agent.post("/reports", body).status() == 204
+    expect db1.report([], ["lost"]).status() == 204
+    expect agent.post("/reports", body).status() == 204
+    expect db1.kept() == [if has_key { "a" } else { "lost" }]
+  })
+}
+
 test "of snapshots with the same time, the one that was reported last is the newest" {
   with_server(() => {
     db1 = enroll(signed_in_admin(), "db1")
