@@ -39,7 +39,8 @@
 - Buckets are ranked by their newest snapshots, and not by their dates. The two only differ where
   clocks go back past midnight. With one daily bucket, a snapshot at 23:15 on the repeated 31 October
   is kept, and one from just before, at 00:00 on 1 November, is deleted.
-- Of snapshots with the same time, the one that was reported last is the newest.
+- Times count to the microsecond. Of snapshots with the same time, the one that was reported last is
+  the newest.
 - A policy has to keep at least one bucket, and allows from a second to 100 years of silence.
 - A name is 1 to 255 bytes of printable text, and is compared exactly.
 - A report is taken whole or not at all. It may have 10,000 snapshots and 10,000 deletions, in 16 MiB.
@@ -57,7 +58,8 @@
   counts from when it was added.
 - Each silence is mailed once, unless a new policy allows it and it then outlasts that too. The mail
   is tried again for as long as the relay is down or refuses it, each time for the current
-  `ADMIN_EMAIL`. It's sent even if the agent has since come back or been retired.
+  `ADMIN_EMAIL`. It's sent even if the agent has since come back or been retired. After a crash it may
+  be sent again, with the same Message-ID.
 - A retired machine keeps its snapshots and its policy, which can't be changed. Its name is free.
 - There's one admin. Starting with a new `ADMIN_EMAIL` shuts the last one out, which is also the way
   back in after a forgotten password. Agents keep their keys.

@@ -86,17 +86,19 @@ the same snapshots and policy give the same plan.
   limit.
 - It passes the check if it keeps the rules in NOTES.md. Near the limit, that counts a new snapshot
   twice if it's listed twice.
-- Its handler locks the machine, reads the record, checks the report against that and saves just
-  what passed. No other code writes snapshots.
+- Its handler asks for the machine's lock, reads the record, checks the report against that and the
+  clock, and saves just what passed. No other code writes snapshots.
 
 **Of callers,** for every route:
 - Unless a request is the admin's, it only asks for the rows of the machine that its key belongs to,
   and only once the key has been looked up and found to be live.
-- A key is only made after its machine has been locked and found to be in use, and its other keys
-  revoked. Retiring a machine revokes its keys.
+- A key is only made after its machine's other keys have been revoked, and a machine has been locked
+  and found to be in use. That it's the same machine is only tested. Retiring one revokes its keys.
+- Replacing a key and retiring a machine revoke its keys before they ask for its row.
 
-**Of silence:** the step that ends an overdue machine's watch also queues a mail. That mail goes to
-the admin, and its job doesn't succeed until the relay has taken it.
+**Of silence:** the step that ends an overdue machine's watch also queues a mail. That mail is
+addressed to `ADMIN_EMAIL`, and its job doesn't succeed until the relay has taken it. That the job is
+never given up is only tested.
 
 **Where the proofs stop:** they know which functions are called, and with what, but not what a SQL
 statement does. So they take on trust that a machine's rows are the ones that its statements select,
@@ -116,11 +118,13 @@ newer than what builds on it.
 
 ### Only tested
 - What the SQL statements do, reading and writing JSON, and which error a refused report gets.
-- Time zones' offsets, and that a report is checked against the real clock.
+- Time zones' offsets.
+- That writes for a machine don't deadlock, that a busy agent can be shut out, and that a large
+  report stays quick whatever else is in the database.
 - Signing in, that a revoked key is refused, and that no reply tells an outsider what an agent has
   reported.
 - That the watcher runs that step, and nothing else ends the watch of a machine in use. That each
-  silence is mailed just once, and that a mail is retried.
+  silence is mailed just once, and that a mail is retried after an outage or a refusal.
 
 The tests include plain models of the plan and of keys and silence, races, crashes and outages, a
 scene that's played with and without a secret, and two real copies of the server with 64 agents at
