@@ -1,23 +1,7 @@
 # Notes
 
 ## Open questions about the spec
-- **Which buckets does "keep 7 daily" mean?** Of the days that have a snapshot, it's the 7 whose
-  newest snapshots are the most recent, and not the last 7 days on the calendar. Otherwise the list
-  would change with the clock, and a machine whose backups had stopped would lose the ones that it has.
-- **Does a new policy wait for the next report?** The spec says that asking twice with no report in
-  between gives the same list. Here a new policy applies at once, and is the one exception.
-  Otherwise an agent would be told to delete what the admin had just asked to keep.
-- **Should a deleted snapshot be remembered?** Here it's forgotten, so that its name can be used
-  again. But an old report that arrives late, with no idempotency key, then puts it back on record. If
-  it was lost, and is the newest in its bucket, a real one is listed for deletion in its place. The
-  alternative is to keep each deleted name and time, and skip them in later reports.
-- **What should happen to a machine that reaches 100,000 snapshots?** Here its new ones are refused,
-  and the admin is mailed once that counts as silence. If they're all one chain, nothing is listed for
-  deletion, so its agent has to give up one that's kept to make room for a new full snapshot. The
-  alternative is to let full snapshots go a little over the limit.
-- **Should agents have a rate limit?** Here they're trusted, and have none. A full machine's plan can
-  take 350 MB to make, and each idempotency key is stored for a day. So one agent that asks many times
-  at once can slow the others by seconds, until its key is revoked.
+None.
 
 ## Rules that must always hold
 1. The newest snapshot of each daily, weekly and monthly bucket that the policy keeps survives, and
@@ -25,7 +9,8 @@
 2. No snapshot is deleted while a surviving incremental depends on it, directly or through a chain.
    That holds wherever in the list an agent stops.
 3. Buckets follow the machine's own time zone, and weeks start on Monday.
-4. Asking twice, with no new report or policy in between, gives the same list.
+4. Asking twice gives the same list, unless in between there was a report, a new policy, or a
+   request that placed or released a hold.
 5. Every snapshot is either listed for deletion or kept for a reason that's given.
 6. An agent reaches only its own machine's snapshots, and nothing once its key is revoked. A retired
    machine has no key, and never gets another.
@@ -33,8 +18,14 @@
    machine in use is either watched or has been mailed about.
 8. Every incremental on record has its base on record, which was saved before it and isn't newer. So
    what's saved can always be read back, and no report can lock a machine out.
+9. While a hold stands, nothing that it covers, and no base that those depend on, is on the list to
+   delete. A hold never puts a snapshot on that list.
+10. An agent can't release the admin's holds or read their reasons, or reach another machine's.
 
 ## Other rules
+- A bucket only counts if it has a snapshot. So "keep 7 daily" means the 7 most recent days that have
+  one, and not the last 7 on the calendar.
+- A new policy applies at once, without waiting for a report.
 - Daily, weekly and monthly buckets are counted separately, so one snapshot may stand for all three.
 - Buckets are ranked by their newest snapshots, and not by their dates. The two only differ where
   clocks go back past midnight. With one daily bucket, a snapshot at 23:15 on the repeated 31 October
@@ -44,18 +35,21 @@
 - A policy has to keep at least one bucket, and allows from a second to 100 years of silence.
 - A name is 1 to 255 bytes of printable text, and is compared exactly.
 - A report is taken whole or not at all. It may have 10,000 snapshots and 10,000 deletions, in 16 MiB.
-  A machine may have 100,000 snapshots.
+- A machine may have 100,000 snapshots, with no exception for a full one. If they're all one chain,
+  its agent has to give up one that's kept to make room.
+- Agents have no rate limit.
 - A snapshot is refused if it's from before 1970 or over an hour ahead, if it's older than its base,
   if its name is on record with another time or base, or if the same report deletes it.
 - A base has to be on record or in the same report. There the order only matters if the two have the
   same time, and then the base comes first.
-- A snapshot stays on the list until its agent reports it deleted. It's then forgotten, and its name
-  is free. Reporting the deletion of an unknown name does nothing.
+- A snapshot stays on the list until its agent reports it deleted. It's then forgotten, so its name
+  is free, and storage that comes back can be reported again. An old report that arrives late, with
+  no idempotency key, also puts it back. Reporting the deletion of an unknown name does nothing.
 - An agent may report the deletion of a snapshot that the plan keeps, as when it's lost. But all that
   builds on it has to be deleted by then too.
 - A chain that never starts again from a full snapshot is never thinned.
-- Only an accepted report ends a silence, and asking for a plan doesn't. A new machine's silence
-  counts from when it was added.
+- Only an accepted report ends a silence, and asking for a plan or placing or releasing a hold
+  doesn't. A new machine's silence counts from when it was added.
 - Each silence is mailed once, unless a new policy allows it and it then outlasts that too. The mail
   is tried again for as long as the relay is down or refuses it, each time for the current
   `ADMIN_EMAIL`. It's sent even if the agent has since come back or been retired. After a crash it may
@@ -63,3 +57,22 @@
 - A retired machine keeps its snapshots and its policy, which can't be changed. Its name is free.
 - There's one admin. Starting with a new `ADMIN_EMAIL` shuts the last one out, which is also the way
   back in after a forgotten password. Agents keep their keys.
+
+### Holds
+- A hold has a reason, which is 1 to 255 bytes of printable text, and covers either one snapshot or a
+  span of time. A field that's null counts as left out.
+- A hold on a name covers the snapshot with that name and the time that it had then. That's so even if
+  it's deleted and reported again, but never for another that reuses the name.
+- A span covers what was taken at or after its start and before its end, if it has one, whenever
+  that's reported. Its times may be in the future, or before 1970.
+- A machine may have 100 holds by the admin and 100 by its agent. Releasing one makes room.
+- Holds use up no bucket, and don't change which snapshot a bucket keeps. Placing or releasing one
+  applies at once.
+- A hold stands until it's released, even if it covers nothing, and its id is never reused.
+- The admin may release any hold. An agent lists and releases those that its machine's agent placed,
+  under any key. Its plan does show the id of an admin's hold.
+- A retired machine's holds can be listed, but placing or releasing one gets 409 `retired`. A hold
+  that it doesn't have still gets 404.
+- An agent may report a held snapshot deleted, under the usual rules. The admin then gets one mail for
+  that report, which is tried again as one about silence is. A snapshot that several holds covered
+  counts as lost for each of them.
