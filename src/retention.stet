@@ -1,14 +1,15 @@
 // Decides which snapshots may be deleted. Nothing here reads the clock, so a plan changes only when
-// the history or the policy does.
+// the history, the policy or the holds do.
 import json { Json }
 import time { Date }
 import ./buckets { Period, is_chosen }
+import ./coverage { Hold, held_by }
 import ./history { History, Snapshot }
 import ./policy { Policy }
 
-// Why a snapshot is kept. A date is the first day of a bucket in which it's the newest, and
-// `base_of` is a surviving incremental that builds directly on it.
-pub data Reasons { daily: Date?, weekly: Date?, monthly: Date?, base_of: Text? }
+// Why a snapshot is kept. A date is the first day of a bucket in which it's the newest,
+// `base_of` is a surviving incremental that builds directly on it, and `held` is a hold's id.
+pub data Reasons { daily: Date?, weekly: Date?, monthly: Date?, base_of: Text?, held: Int? }
 pub Reasons is Json
 pub data Kept { name: Text, reasons: Reasons }
 
@@ -17,7 +18,7 @@ pub data Plan { delete: List<Text>, keep: List<Kept> }
 pub Plan is Json
 
 fn Reasons.is_empty(self) -> Bool {
-  @daily is none and @weekly is none and @monthly is none and @base_of is none
+  @daily is none and @weekly is none and @monthly is none and @base_of is none and @held is none
 }
 
 fn buckets_of(snapshots: [Snapshot], policy: Policy, period: Period) -> List<Date> {
@@ -49,6 +50,7 @@ fn find_reasons(
   daily: [Date?],
   weekly: [Date?],
   monthly: [Date?],
+  holds: [Hold],
 ) -> List<Reasons> {
   spec snapshots = history.snapshots
   require daily.size == history.snapshots.size,
@@ -59,6 +61,7 @@ fn find_reasons(
     result[at].daily == daily[at]
       and result[at].weekly == weekly[at]
       and result[at].monthly == monthly[at]
+      and result[at].held == held_by(holds, snapshots[at])
   }
 
   claim keeps_bases(snapshots, result)
@@ -78,7 +81,8 @@ fn find_reasons(
     }
 
     base_of = dependents.get(snapshot.name).map(dependent => copy history.snapshots[dependent].name)
-    reasons = Reasons { daily: daily[at], weekly: weekly[at], monthly: monthly[at], base_of }
+    held = held_by(holds, snapshot)
+    reasons = Reasons { daily: daily[at], weekly: weekly[at], monthly: monthly[at], base_of, held }
     if not reasons.is_empty() and snapshot.base is some(base) { dependents[base] = at }
     found.push(reasons)
   }
@@ -159,7 +163,8 @@ fn split(history: History, reasons: [Reasons]) -> Plan {
   Plan { delete, keep }
 }
 
-pub fn plan(history: History, policy: Policy) -> Plan uses nothing {
+// `holds` has the earliest placed first.
+pub fn plan(history: History, policy: Policy, holds: [Hold]) -> Plan uses nothing {
   spec snapshots = history.snapshots
   spec days = buckets_of(snapshots, policy, :daily)
   spec weeks = buckets_of(snapshots, policy, :weekly)
@@ -171,6 +176,13 @@ pub fn plan(history: History, policy: Policy) -> Plan uses nothing {
         or is_chosen(weeks, policy.weekly, at)
         or is_chosen(months, policy.monthly, at) {
       not result.delete.has(snapshots[at].name)
+    }
+  }
+
+  // So does whatever a hold covers.
+  claim every hold in holds {
+    every snapshot in snapshots {
+      if hold.scope.covers(snapshot) { not result.delete.has(snapshot.name) }
     }
   }
 
@@ -206,13 +218,14 @@ pub fn plan(history: History, policy: Policy) -> Plan uses nothing {
   }
 
   // Nothing is kept without a reason, and each reason is true.
-  spec no_reasons = Reasons { daily: none, weekly: none, monthly: none, base_of: none }
+  spec no_reasons = Reasons { daily: none, weekly: none, monthly: none, base_of: none, held: none }
   claim every kept in result.keep {
     kept.reasons != no_reasons and any at in 0..snapshots.size {
       snapshots[at].name == kept.name
         and kept.reasons.daily == kept_for(days, policy.daily, at)
         and kept.reasons.weekly == kept_for(weeks, policy.weekly, at)
         and kept.reasons.monthly == kept_for(months, policy.monthly, at)
+        and kept.reasons.held == held_by(holds, snapshots[at])
     }
   }
 
@@ -227,7 +240,7 @@ pub fn plan(history: History, policy: Policy) -> Plan uses nothing {
   daily = kept_buckets(buckets_of(history.snapshots, policy, :daily), policy.daily)
   weekly = kept_buckets(buckets_of(history.snapshots, policy, :weekly), policy.weekly)
   monthly = kept_buckets(buckets_of(history.snapshots, policy, :monthly), policy.monthly)
-  made = split(history, find_reasons(history, daily, weekly, monthly))
+  made = split(history, find_reasons(history, daily, weekly, monthly, holds))
 
   // A base is older than what builds on it, so that's further up the list.
   prove every place, name in made.delete {

@@ -1,4 +1,5 @@
 import tzdata
+import ./coverage { Scope }
 
 fn taken(name: Str, moment: Str, base: Text? = none) -> Snapshot {
   Snapshot { name, taken_at: time.parse(moment) else panic("not a time"), base }
@@ -8,8 +9,8 @@ fn keeping(daily: u8, weekly: u8, monthly: u8, time_zone: Str = "UTC") -> Policy
   Policy { daily, weekly, monthly, time_zone, max_silence_seconds: 60 }
 }
 
-fn plan_for(newest_first: List<Snapshot>, policy: Policy) -> Plan {
-  plan(History.of(newest_first) else panic("out of order"), policy)
+fn plan_for(newest_first: List<Snapshot>, policy: Policy, holds: [Hold] = []) -> Plan {
+  plan(History.of(newest_first) else panic("out of order"), policy, holds)
 }
 
 expect plan_for([], keeping(1, 1, 1)) == Plan { delete: [], keep: [] }
@@ -71,11 +72,82 @@ test "where clocks go back past midnight, the day of the latest snapshot comes f
   expect plan_for(copy snapshots, keeping(2, 0, 0, "America/St_Johns")).delete == ["oct-31 23:30"]
 }
 
+fn on_name(id: Int, snapshot: Snapshot) -> Hold {
+  Hold {
+    id,
+    scope: Scope { snapshot: snapshot.name, taken_from: snapshot.taken_at, taken_before: none },
+  }
+}
+
+fn on_span(id: Int, taken_from: Moment, taken_before: Moment?) -> Hold {
+  Hold { id, scope: Scope { snapshot: none, taken_from, taken_before } }
+}
+
+test "a held snapshot keeps its bases, names its earliest hold and takes no bucket" {
+  snapshots = [
+    taken("late", "2027-03-04T20:00:00Z"),
+    taken("early", "2027-03-04T08:00:00Z"),
+    taken("wed", "2027-03-03T08:00:00Z"),
+    taken("tue", "2027-03-02T08:00:00Z", "mon"),
+    taken("mon", "2027-03-01T08:00:00Z"),
+    taken("sun", "2027-02-28T08:00:00Z"),
+  ]
+
+  holds = [
+    on_name(7, snapshots[1]),
+    on_name(8, snapshots[3]),
+    on_span(9, snapshots[1].taken_at, none),
+  ]
+  found = plan_for(copy snapshots, keeping(2, 0, 0), holds)
+  expect found.delete == ["sun"]
+  expect found.keep.map(kept => "{kept.name} {json.encode(kept.reasons)}") == [
+    `late {"daily":"2027-03-04","held":9}`,
+    `early {"held":7}`,
+    `wed {"daily":"2027-03-03"}`,
+    `tue {"held":8}`,
+    `mon {"base_of":"tue"}`,
+  ]
+}
+
+test "a hold is exact to the microsecond, and one on a name passes over others of its time" {
+  noon = taken("noon", "2027-03-01T12:00:00Z")
+  snapshots = [
+    taken("latest", "2027-03-02T12:00:00Z"),
+    taken("after", "2027-03-01T12:00:00.000001Z"),
+    taken("twin", "2027-03-01T12:00:00Z"),
+    copy noon,
+    taken("before", "2027-03-01T11:59:59.999999Z"),
+  ]
+
+  for (hold, deleted) in [
+    (on_span(1, noon.taken_at, none), "before"),
+    (on_span(1, noon.taken_at, noon.taken_at + 1us), "after before"),
+    (on_name(1, noon), "after twin before"),
+    (on_name(1, Snapshot { ..copy noon, taken_at: noon.taken_at - 1us }), "after twin noon before"),
+  ] {
+    expect plan_for(copy snapshots, keeping(1, 0, 0), [hold]).delete.join(" ") == deleted
+  }
+}
+
 // ## A plain model
 // It's written from SPEC.md and NOTES.md, and names buckets by formatting a time, which the real
 // code doesn't.
 
-fn model_survivors(snapshots: [Snapshot], policy: Policy) -> Set<Text> {
+fn model_holds_on(snapshot: Snapshot, holds: [Hold]) -> List<Int> {
+  at = snapshot.taken_at.micros()
+  holds.filter_map(hold => {
+    start = hold.scope.taken_from.micros()
+    is_covered = match (hold.scope.snapshot, hold.scope.taken_before) {
+      (some(name), _) => "{name}@{start}" == "{snapshot.name}@{at}"
+      (none, some(end)) => start <= at <= end.micros() - 1
+      (none, none) => start <= at
+    }
+
+    if is_covered { some(hold.id) } else { none }
+  })
+}
+
+fn model_survivors(snapshots: [Snapshot], policy: Policy, holds: [Hold]) -> Set<Text> {
   local = tzdata.load(policy.time_zone) else panic("not a zone")
   var survivors = Set<Text>()
   for (pattern, limit) in [
@@ -95,6 +167,10 @@ fn model_survivors(snapshots: [Snapshot], policy: Policy) -> Set<Text> {
         survivors.add(newest.name)
       }
     }
+  }
+
+  for snapshot in snapshots {
+    if not model_holds_on(snapshot, holds).is_empty() { survivors.add(snapshot.name) }
   }
 
   for _ in snapshots {
@@ -134,16 +210,40 @@ fn snapshots_from(first_day: u16, backups: [Backup]) -> List<Snapshot> {
   snapshots.reversed()
 }
 
+// Each number picks a snapshot, so that a hold's times often fall exactly on one.
+type Wish = named(u8) | name_at_time_of(u8, u8) | between(u8, u8) | since(u8)
+
+fn holds_from(wishes: [Wish], snapshots: [Snapshot]) -> List<Hold> {
+  if snapshots.is_empty() { return [] }
+  List.filled_by(wishes.size, id => match wishes[id] {
+    :named(one) => on_name(id, pick(snapshots, one))
+    :name_at_time_of(one, other) =>
+      on_name(id, Snapshot { ..pick(snapshots, one), taken_at: pick(snapshots, other).taken_at })
+    :between(one, other) => {
+      (first, second) = (pick(snapshots, one).taken_at, pick(snapshots, other).taken_at)
+      on_span(id, min(first, second), max(max(first, second), min(first, second) + 1us))
+    }
+    :since(one) => on_span(id, pick(snapshots, one).taken_at, none)
+  })
+}
+
+fn pick(snapshots: [Snapshot], number: u8) -> Snapshot {
+  copy snapshots[Int(number) % snapshots.size]
+}
+
 test "a plan agrees with the model, and leaves nothing more to delete" (
   first_day: u16,
   backups: List<Backup>,
   limits: (Few, Few, Few),
   place: Place,
+  wishes: List<Wish>,
 ) {
   (daily, weekly, monthly) = limits
   if daily + weekly + monthly == 0 { return }
   policy = keeping(daily, weekly, monthly, place.zone_name)
-  compare_with_model(snapshots_from(first_day, backups), policy)
+  snapshots = snapshots_from(first_day, backups)
+  holds = holds_from(wishes, snapshots)
+  for count in 0..=min(holds.size, 4) { compare_with_model(snapshots, policy, holds[..count]) }
 }
 
 // Drawn times would hardly ever fall in the minute of 1 November that came before the change.
@@ -171,14 +271,16 @@ test "a plan agrees with the model for any snapshots around a midnight that came
   }
 }
 
-fn compare_with_model(snapshots: List<Snapshot>, policy: Policy) {
-  survivors = model_survivors(snapshots, policy)
+fn compare_with_model(snapshots: List<Snapshot>, policy: Policy, holds: [Hold] = []) {
+  survivors = model_survivors(snapshots, policy, holds)
   names = snapshots.map(snapshot => copy snapshot.name)
 
-  found = plan_for(copy snapshots, policy)
+  found = plan_for(copy snapshots, policy, holds)
   expect found.keep.map(kept => copy kept.name) == names.filter(name => survivors.has(name))
   expect found.delete == names.filter(name => not survivors.has(name))
 
   left = snapshots.filter(snapshot => survivors.has(snapshot.name))
-  expect plan_for(left, policy) == Plan { delete: [], keep: found.keep }
+  expect found.keep.map(kept => kept.reasons.held)
+    == left.map(snapshot => model_holds_on(snapshot, holds).min())
+  expect plan_for(left, policy, holds) == Plan { delete: [], keep: found.keep }
 }

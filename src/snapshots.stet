@@ -93,10 +93,10 @@ fn show_any_plan(admin: Admin, id: Id<Machines>) -> Plan {
 
 fn read_plan(machine: OneMachine) -> Plan {
   claim if succeeds {
-    any retention.plan(_, _) returned made { result == made }
+    any retention.plan(_, _, _) returned made { result == made }
   }
 
-  claim before retention.plan(snapshots, rules) {
+  claim before retention.plan(snapshots, rules, _) {
     (any read_history(_, _) returned on_record { on_record == snapshots })
       and any Tx.one<Policy>(_, _) returned found { found == some(rules) }
   }
@@ -105,7 +105,7 @@ fn read_plan(machine: OneMachine) -> Plan {
     (error.found(tx.one<Policy>("select * from {machine.row()}")), read_history(edit tx, machine))
   })
 
-  retention.plan(known, current)
+  retention.plan(known, current, [])
 }
 
 fn read_history(edit tx: Tx, machine: OneMachine) -> History {
