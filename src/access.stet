@@ -1,7 +1,8 @@
 // Who is calling, and which rows they may reach. A statement takes each table from one of these
 // functions, so a handler can't forget whose rows they are.
 import error
-import sql
+import json { Json }
+import sql { Row }
 import server/api_keys_sql
 import server/auth
 import server/db { Tx }
@@ -17,6 +18,11 @@ import ./database { accounts }
 pub const admin_role = 1
 pub type Admin = Staff<Text>
 pub type Agent = SignedIn<Text>
+
+// Who places a hold. A machine's agent is the same holder under any key.
+pub type Holder = admin | agent
+pub Holder is Json
+pub Holder is Row
 
 // An agent has a key, and the admin has a session.
 pub fn sign_in(request: http.SignInRequest) -> auth.SignIn<Text> {
@@ -72,6 +78,18 @@ Snapshots is tables.Shared {
   fixed = ["machine_id"]
 }
 
+pub type Holds {}
+
+Holds is tables.Shared {
+  name = "hold"
+  fixed = ["machine_id"]
+}
+
+pub Holds is row_ids.Table {
+  Key = Int
+  fn column() -> row_ids.Column { Holds.whole().ids_in("id") }
+}
+
 pub fn machines_for(_: Admin) -> sql.Writable<Machines, sql.Everyone> { Machines.rows() }
 
 pub fn OneMachine.row(self) -> sql.Writable<Machines, sql.Everyone> {
@@ -85,6 +103,16 @@ pub fn OneMachine.snapshots(self) -> sql.Rows<Snapshots> {
 // A claim in main.stet says that the caller has to have locked the machine.
 pub fn OneMachine.writable_snapshots(self) -> sql.Writable<Snapshots, sql.Everyone> {
   Snapshots.rows().restrict_to("machine_id = {@id}")
+}
+
+pub fn OneMachine.all_holds(self) -> sql.Rows<Holds> {
+  Holds.rows().where("machine_id = {@id}").read_only()
+}
+
+pub fn OneMachine.holds(self, _: Holder) -> sql.Rows<Holds> { @all_holds() }
+
+pub fn OneMachine.writable_holds(self, _: Holder) -> sql.Writable<Holds, sql.Everyone> {
+  Holds.rows().restrict_to("machine_id = {@id}")
 }
 
 pub fn alert_times() -> jobs_sql.Times<Machines, tables.Nobody> {

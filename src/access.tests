@@ -1,7 +1,7 @@
 import server/access_test { Customer }
 import server/scenarios { anonymous }
 import server/two_worlds
-import ./scenes { enroll, signed_in_admin, taken, with_server }
+import ./scenes { enroll, on_name, on_span, signed_in_admin, taken, with_server }
 
 with scenarios
 
@@ -13,6 +13,11 @@ fn set_up_machine(name: Str) -> Customer {
     taken("{name} incremental", "2027-02-28T02:00:00Z", "{name} full"),
   ])
 
+  _ = admin.post(machine.holds_path(), on_name("{name} full", reason: "{name} audit"))
+  _ = admin.post(
+    machine.holds_path(),
+    on_span("2027-02-27T00:00:00Z", "2027-03-01T00:00:00Z", "{name} month"),
+  )
   Customer { people: [machine.agent], staff: [admin], staff_only: ["/machines/*"] }
 }
 

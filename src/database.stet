@@ -191,5 +191,24 @@ pub Migrations is db.Schema {
       "validate_base_is_on_record",
       "alter table snapshot validate constraint base_is_on_record",
     ).ignorable(),
+
+    // A hold outlasts the snapshot that it names, so that's no foreign key. An older build would
+    // list held snapshots for deletion, so it mustn't start.
+    db.step(
+      "create_hold",
+      """
+        create table hold (
+          id bigserial primary key,
+          machine_id bigint not null references machine,
+          placed_by text not null check (placed_by in ('admin', 'agent')),
+          placed_at timestamptz not null default clock_timestamp(),
+          reason text not null,
+          snapshot text,
+          taken_from timestamptz not null,
+          taken_before timestamptz,
+          check (taken_before is null or (snapshot is null and taken_from < taken_before)));
+        create index hold_by_machine on hold (machine_id, id)
+        """,
+    ).block_rollback(),
   ]
 }

@@ -17,6 +17,7 @@ import ./access { OneMachine }
 import ./admin
 import ./alerts { Mailer }
 import ./database
+import ./holds
 import ./machines
 import ./agent_keys
 import ./silence
@@ -28,9 +29,15 @@ claim never uses tables.Shared.rows except [
   OneMachine.row,
   OneMachine.snapshots,
   OneMachine.writable_snapshots,
+  OneMachine.all_holds,
+  OneMachine.writable_holds,
 ]
 
-claim never uses tables.Shared.whole except [access.alert_times, access.Machines.column]
+claim never uses tables.Shared.whole except [
+  access.alert_times,
+  access.Machines.column,
+  access.Holds.column,
+]
 
 // Unless a request is the admin's, it only reaches the machine that its key belongs to. Both of
 // these calls fail if the key has been revoked.
@@ -84,6 +91,7 @@ fn add_routes(edit router: http.Router<Text>, mailer: Mailer) {
   machines.add_routes(edit router)
   agent_keys.add_routes(edit router)
   snapshots.add_routes(edit router)
+  holds.add_routes(edit router)
   router.background(silence.watch)
   router.background(() => mailer.send_alerts())
   router.health("/healthz", () => true)

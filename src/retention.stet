@@ -251,3 +251,10 @@ pub fn plan(history: History, policy: Policy, holds: [Hold]) -> Plan uses nothin
 
   made
 }
+
+// Returns the names that a new hold takes off the list to delete, newest first.
+pub fn rescued_by(new: Hold, history: History, policy: Policy, standing: [Hold]) -> List<Text> {
+  listed = plan(history, policy, standing).delete
+  still_listed = Set.of(plan(history, policy, standing + [new]).delete)
+  listed.filter(name => not still_listed.has(name))
+}

@@ -73,6 +73,58 @@ pub fn TestMachine.plan(self) -> Plan { json.decode<Plan>(@agent.get("/plan").bo
 
 pub fn TestMachine.kept(self) -> List<Text> { @plan().keep.map(kept => copy kept.name) }
 
+pub fn TestMachine.to_delete(self) -> Text { @plan().delete.join(" ") }
+
+pub fn TestMachine.reasons_for(self, name: Str) -> Text {
+  json.encode(@plan().keep.first_where(kept => kept.name == name)?.reasons)
+}
+
+pub fn TestMachine.held_by(self, name: Str) -> Int? {
+  @plan().keep.first_where(kept => kept.name == name)?.reasons.held
+}
+
+pub fn TestMachine.holds_path(self) -> Text { "/machines/{@id}/holds" }
+
+// Returns the id of each hold that the admin is shown, and how many snapshots it covers.
+pub fn TestMachine.holds(self, admin: TestClient) -> List<(Int, Int)> {
+  ids_and_counts(admin.get(@holds_path()))
+}
+
+pub fn ids_and_counts(listed: Reply) -> List<(Int, Int)> {
+  List.filled_by(Size(listed.int_at("holds.size")), at => {
+    (listed.int_at("holds.{at}.id"), listed.int_at("holds.{at}.covers"))
+  })
+}
+
+// These two make the body of a request for a hold.
+pub fn on_name(name: Str, reason: Str = "audit") -> Text {
+  json.object().put("reason", reason).put("snapshot", name).finish()
+}
+
+pub fn on_span(from: Str, before: Str? = none, reason: Str = "audit") -> Text {
+  body = json.object().put("reason", reason).put("taken_from", from)
+  if before is some(end) { body.put("taken_before", end).finish() } else { body.finish() }
+}
+
+// Runs a scene with the admin and a machine that has four snapshots to delete, and two to keep.
+pub fn with_example(scene: fn(TestClient, TestMachine)) {
+  with_server(() => {
+    admin = signed_in_admin()
+    db1 = enroll(admin, "db1")
+    _ = db1.report([
+      taken("a", "2027-01-01T02:00:00Z"),
+      taken("b", "2027-01-02T02:00:00Z", "a"),
+      taken("c", "2027-01-03T02:00:00Z"),
+      taken("d", "2027-01-04T02:00:00Z"),
+      taken("e", "2027-01-04T14:00:00Z"),
+      taken("f", "2027-01-05T02:00:00Z", "e"),
+    ])
+
+    expect db1.to_delete() == "d c b a"
+    scene(admin, db1)
+  })
+}
+
 // A write waits for its caller's row, and then for its machine's.
 pub type Lock = callers | machines
 

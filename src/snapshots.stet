@@ -6,6 +6,7 @@ import server/http
 import server/row_ids { Id }
 import server/verbs { Verbs }
 import ./access { Admin, Agent, Machines, OneMachine }
+import ./coverage { Hold }
 import ./history { History, Snapshot }
 import ./names { Name }
 import ./policy { Policy }
@@ -13,9 +14,11 @@ import ./reports { Refusal, Report }
 import ./retention { Plan }
 import ./silence
 
+// This has room for the largest report too.
+pub const room_for_full_machine: http.Options = http.Options { cpu: 10s, memory: 512 << 20 }
+
 pub fn add_routes(edit router: http.Router<Text>) {
-  // These have room for the largest report, and for a machine that's full.
-  router.with(http.Options { cpu: 10s, memory: 512 << 20 }, slow => {
+  router.with(room_for_full_machine, slow => {
     slow.read("GET /machines/:id/plan", show_any_plan)
     slow.with(http.Options { caller_kinds: ["device"], max_body: 16 << 20 }, agents => {
       agents.change("POST /reports", save_report)
@@ -96,19 +99,31 @@ fn read_plan(machine: OneMachine) -> Plan {
     any retention.plan(_, _, _) returned made { result == made }
   }
 
-  claim before retention.plan(snapshots, rules, _) {
+  claim before retention.plan(snapshots, rules, standing) {
     (any read_history(_, _) returned on_record { on_record == snapshots })
-      and any Tx.one<Policy>(_, _) returned found { found == some(rules) }
+      and (any Tx.one<Policy>(_, _) returned found { found == some(rules) })
+      and any Tx.all<Hold>(_, _) returned rows { rows == standing }
   }
 
-  (current, known) = db.snapshot(tx => {
-    (error.found(tx.one<Policy>("select * from {machine.row()}")), read_history(edit tx, machine))
+  (current, known, holds) = db.snapshot(tx => {
+    (read_policy(edit tx, machine), read_history(edit tx, machine), read_holds(edit tx, machine))
   })
 
-  retention.plan(known, current, [])
+  retention.plan(known, current, holds)
 }
 
-fn read_history(edit tx: Tx, machine: OneMachine) -> History {
+pub fn read_policy(edit tx: Tx, machine: OneMachine) -> Policy {
+  error.found(tx.one<Policy>("select * from {machine.row()}"))
+}
+
+// The earliest placed comes first.
+pub fn read_holds(edit tx: Tx, machine: OneMachine) -> List<Hold> {
+  tx.all<Hold>(
+    "select id, snapshot, taken_from, taken_before from {machine.all_holds()} order by id"
+  )
+}
+
+pub fn read_history(edit tx: Tx, machine: OneMachine) -> History {
   claim if succeeds {
     any Tx.all<Snapshot>(_, _) returned rows { is_permutation(result.snapshots, rows) }
   }

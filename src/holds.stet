@@ -1,0 +1,130 @@
+// The routes for holds, which keep snapshots that the policy wouldn't.
+import error
+import format { Flat }
+import json { Json }
+import sql { Row }
+import server/db { Tx }
+import server/http { Created }
+import server/row
+import server/row_ids { Id }
+import server/verbs { Verbs }
+import ./access { Admin, Holder, Holds, Machines, OneMachine }
+import ./coverage { Hold, Scope }
+import ./history { History }
+import ./machines
+import ./names { Name }
+import ./retention
+import ./snapshots
+
+const max_per_holder = 100
+
+pub fn add_routes(edit router: http.Router<Text>) {
+  router.with(snapshots.room_for_full_machine, slow => {
+    slow.change("POST /machines/:id/holds", place_as_admin)
+    slow.query("GET /machines/:id/holds", list_as_admin)
+    slow.change("DELETE /machines/:id/holds/:hold", release_as_admin)
+  })
+}
+
+data NewHold is Json { reason: Name, snapshot: Name?, taken_from: Moment?, taken_before: Moment? }
+  where (snapshot is none) != (taken_from is none), "must have either snapshot or taken_from",
+    if taken_before is some(end) { taken_from is some(start) and start < end } else { true },
+    "may only have a taken_before that's later than taken_from"
+
+data SavedHold is Row { hold: Hold, reason: Text, placed_by: Holder, placed_at: Moment }
+
+data ShownHold is Json {
+  id: Id<Holds>,
+  reason: Text,
+  snapshot: Text?,
+  taken_from: Moment?,
+  taken_before: Moment?,
+  by: Holder,
+  placed_at: Moment,
+  covers: Int,
+}
+
+data Placed is Json { hold: Flat<ShownHold>, rescued: List<Text> }
+data Listed is Json { holds: List<ShownHold> }
+
+fn place_as_admin(admin: Admin, edit tx: Tx, id: Id<Machines>, new: NewHold) -> Created<Placed> {
+  _ = machines.lock_active(edit tx, admin, id)
+  Created(place(edit tx, access.any_machine(admin, id), :admin, new))
+}
+
+fn list_as_admin(admin: Admin, edit tx: Tx, id: Id<Machines>) -> Listed {
+  machine = access.any_machine(admin, id)
+  _ = error.found(tx.one<Int>("select id from {machine.row()}"))
+  list(edit tx, machine, :admin)
+}
+
+fn release_as_admin(admin: Admin, edit tx: Tx, id: Id<Machines>, hold: Id<Holds>) {
+  machine = access.any_machine(admin, id)
+
+  // An unknown hold gets 404, even if the machine is retired.
+  _ = error.found(tx.one<Int>("select id from {machine.holds(:admin)} where id = {hold}"))
+  _ = machines.lock_active(edit tx, admin, id)
+  release(edit tx, machine, :admin, hold)
+}
+
+// The machine is locked, so its holds' ids are in the order that they were placed.
+fn place(edit tx: Tx, machine: OneMachine, holder: Holder, new: NewHold) -> Placed {
+  rows = machine.writable_holds(holder)
+  count = row.required(tx.one<Int>("select count(*) from {rows} where placed_by = {holder}"))
+  if count >= max_per_holder {
+    fail error.conflict("There are too many holds, so release one first.", code: "too_many_holds")
+  }
+
+  known = snapshots.read_history(edit tx, machine)
+  scope = new.scope_in(known)
+    else fail error.conflict("No snapshot on record has that name.", code: "unknown_snapshot")
+
+  policy = snapshots.read_policy(edit tx, machine)
+  standing = snapshots.read_holds(edit tx, machine)
+  saved = row.required(tx.execute_one<SavedHold>("""
+    insert into {rows} (machine_id, placed_by, reason, snapshot, taken_from, taken_before)
+    values ({machine.id}, {holder}, {new.reason}, {scope.snapshot}, {scope.taken_from},
+      {scope.taken_before})
+    returning *
+    """))
+
+  Placed {
+    hold: Flat(saved.shown(known)),
+    rescued: retention.rescued_by(saved.hold, known, policy, standing),
+  }
+}
+
+fn list(edit tx: Tx, machine: OneMachine, holder: Holder) -> Listed {
+  saved = tx.all<SavedHold>("select * from {machine.holds(holder)} order by id")
+  known = snapshots.read_history(edit tx, machine)
+  Listed { holds: saved.map(hold => hold.shown(known)) }
+}
+
+fn release(edit tx: Tx, machine: OneMachine, holder: Holder, hold: Id<Holds>) {
+  tx.must_change("delete from {machine.writable_holds(holder)} where id = {hold}")
+}
+
+// Returns none if the hold names a snapshot that isn't on record.
+fn NewHold.scope_in(self, known: History) -> Scope? {
+  taken_from = if @snapshot is some(name) {
+    known.snapshots.first_where(taken => taken.name == name)?.taken_at
+  } else {
+    @taken_from
+  }
+
+  Scope { snapshot: @snapshot, taken_from: try taken_from, taken_before: @taken_before }
+}
+
+fn SavedHold.shown(self, known: History) -> ShownHold {
+  scope = @hold.scope
+  ShownHold {
+    id: Id<Holds>(@hold.id),
+    reason: @reason,
+    snapshot: scope.snapshot,
+    taken_from: if scope.snapshot is none { some(scope.taken_from) } else { none },
+    taken_before: scope.taken_before,
+    by: @placed_by,
+    placed_at: @placed_at,
+    covers: known.snapshots.count(taken => scope.covers(taken)),
+  }
+}

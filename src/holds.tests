@@ -1,0 +1,174 @@
+import time
+import server/scenarios { checkpoint, kill, move_clock, start }
+import ./scenes {
+  enroll, on_name, on_span, signed_in_admin, taken, two_days, with_example, with_server,
+}
+
+with scenarios
+
+test "a hold on a name keeps that snapshot and its base" {
+  with_example((admin, db1) => {
+    began = Moment.from_ms(checkpoint().at)
+    placed = admin.post(db1.holds_path(), on_name("b"))
+    (id, placed_at) = (placed.int_at("id"), placed.text_at("placed_at"))
+    expect placed.status() == 201
+    expect placed.body.trim()
+      == json.object()
+        .put("id", id)
+        .put("reason", "audit")
+        .put("snapshot", "b")
+        .put("by", "admin")
+        .put("placed_at", placed_at)
+        .put("covers", 1)
+        .put("rescued", ["b", "a"])
+        .finish()
+    expect time.parse(placed_at) is some(moment) and began <= moment <= began + 1s
+
+    expect db1.to_delete() == "d c"
+    expect db1.reasons_for("b") == "\{\"held\":{id}}"
+    expect db1.reasons_for("a") == `{"base_of":"b"}`
+    expect db1.reasons_for("e") == `{"daily":"2027-01-04","base_of":"f"}`
+    expect db1.reasons_for("f") == `{"daily":"2027-01-05"}`
+
+    before = db1.plan()
+    kill()
+    start([])
+    expect db1.plan() == before
+  })
+}
+
+test "a hold on a span has its start, not its end, and what's reported later" {
+  with_example((admin, db1) => {
+    first = admin.post(db1.holds_path(), on_name("b")).int_at("id")
+    placed =
+      admin.post(db1.holds_path(), on_span("2027-01-02T03:00:00+01:00", "2027-01-04T02:00:00Z"))
+    expect placed.int_at("covers") == 2 and placed.json_at("rescued") == `["c"]`
+    expect placed.text_at("taken_from") == "2027-01-02T02:00:00.000Z"
+    expect placed.text_at("taken_before") == "2027-01-04T02:00:00.000Z"
+    expect not placed.contains("snapshot")
+    expect db1.to_delete() == "d" and db1.held_by("b") == first
+
+    _ = db1.report([taken("g", "2027-01-03T01:00:00Z")])
+    expect db1.to_delete() == "d" and db1.held_by("g") == placed.int_at("id")
+  })
+}
+
+test "a span may have any times" {
+  with_example((admin, db1) => {
+    for (from, before, covers) in [
+      ("0000-01-01T00:00:00.000Z", "1969-12-31T23:59:59.999999Z", 0),
+      ("2027-01-03T02:00:00.000001Z", "2027-01-04T02:00:00.000001Z", 1),
+      ("0001-01-01T00:00:00.000Z", "9999-12-31T23:59:59.999999Z", 6),
+    ] {
+      placed = admin.post(db1.holds_path(), on_span(from, before))
+      expect placed.status() == 201 and placed.int_at("covers") == covers
+      expect placed.text_at("taken_from") == from and placed.text_at("taken_before") == before
+    }
+
+    // In UTC, these fall outside the years 0 to 9999. They still have to read back.
+    widest = on_span("0000-01-01T00:00:00+23:59", "9999-12-31T23:59:59.999999-23:59")
+    expect admin.post(db1.holds_path(), widest).int_at("covers") == 6
+    listed = admin.get(db1.holds_path())
+    expect listed.text_at("holds.3.taken_from") == "-000001-12-31T00:01:00.000Z"
+    expect listed.text_at("holds.3.taken_before") == "+010000-01-01T23:58:59.999999Z"
+    expect db1.to_delete() == ""
+  })
+}
+
+test "a hold needs a reason, and either a name on record or a span" {
+  with_example((admin, db1) => {
+    unknown = admin.post(db1.holds_path(), on_name("zz"))
+    expect unknown.status() == 409 and unknown.text_at("code") == "unknown_snapshot"
+    expect admin.post("/machines/{db1.id + 1}/holds", on_name("b")).status() == 404
+
+    noon = "2027-01-02T12:00:00Z"
+    for body in [
+      on_name("b", reason: ""),
+      on_name("b", reason: "é".repeat(128)),
+      on_name("b", reason: "two\nlines"),
+      `{"snapshot":"b"}`,
+      `{"reason":"audit"}`,
+      `{"reason":"audit","snapshot":null}`,
+      `{"reason":"audit","snapshot":"b","by":"agent"}`,
+      `{"reason":"audit","snapshot":"b","taken_from":"2027-01-02T12:00:00Z"}`,
+      `{"reason":"audit","snapshot":"b","taken_before":"2027-01-02T12:00:00Z"}`,
+      `{"reason":"audit","taken_before":"2027-01-02T12:00:00Z"}`,
+      on_span("2027-01-02"),
+      on_span("-010000-01-01T00:00:00Z"),
+      on_span(noon, noon),
+      on_span(noon, "2027-01-02T12:00:00.0000001Z"),
+      on_span(noon, "2027-01-02T12:30:00+01:00"),
+    ] {
+      expect admin.post(db1.holds_path(), body).status() == 400
+    }
+
+    expect db1.to_delete() == "d c b a"
+    expect admin.post(db1.holds_path(), on_name("b", reason: "x".repeat(255))).status() == 201
+    endless = `{"reason":"audit","taken_from":"2027-01-02T12:00:00Z","taken_before":null}`
+    expect admin.post(db1.holds_path(), endless).int_at("covers") == 4
+  })
+}
+
+test "a hold covers nothing on another machine" {
+  with_example((admin, db1) => {
+    db2 = enroll(admin, "db2")
+    expect admin.post(db2.holds_path(), on_name("b")).text_at("code") == "unknown_snapshot"
+    expect admin.post(db2.holds_path(), on_span("2027-01-01T00:00:00Z")).int_at("covers") == 0
+    expect db1.to_delete() == "d c b a"
+  })
+}
+
+test "holds are listed in order, and releasing one gives way to the next" {
+  with_example((admin, db1) => {
+    path = db1.holds_path()
+    expect admin.get(path).body.trim() == `{"holds":[]}`
+    placed = admin.post(path, on_name("b"))
+    first = placed.int_at("id")
+    second = admin.post(path, on_span("2027-01-02T02:00:00Z", "2027-01-04T02:00:00Z")).int_at("id")
+    _ = db1.report([taken("g", "2027-01-03T01:00:00Z")])
+    expect db1.holds(admin) == [(first, 1), (second, 3)]
+    expect admin.get(path).json_at("holds.0")
+      == placed.body.trim().replace(`,"rescued":["b","a"]`, "")
+
+    expect admin.delete("{path}/{first}").status() == 204
+    expect admin.delete("{path}/{first}").status() == 404
+    expect db1.to_delete() == "d" and db1.held_by("b") == second
+    expect admin.delete("{path}/{second}").status() == 204
+    expect db1.to_delete() == "d c g b a" and db1.holds(admin) == []
+    expect admin.post(path, on_name("b")).int_at("id") > second
+  })
+}
+
+test "a hold is only found under its own machine" {
+  with_example((admin, db1) => {
+    db2 = enroll(admin, "db2")
+    id = admin.post(db1.holds_path(), on_name("b")).int_at("id")
+    expect db2.holds(admin) == []
+    expect admin.get("/machines/{db2.id + 1}/holds").status() == 404
+    for path in [
+      "{db2.holds_path()}/{id}",
+      "/machines/{db2.id + 1}/holds/{id}",
+      "{db1.holds_path()}/{id + 1}",
+      "{db1.holds_path()}/b",
+    ] {
+      expect admin.delete(path).status() == 404
+    }
+
+    expect db1.holds(admin) == [(id, 1)]
+  })
+}
+
+test "a retired machine's holds can be listed, but not changed" {
+  with_example((admin, db1) => {
+    path = db1.holds_path()
+    id = admin.post(path, on_name("b")).int_at("id")
+    _ = admin.post("/machines/{db1.id}/retire", "")
+    for refused in [admin.post(path, on_name("c")), admin.delete("{path}/{id}")] {
+      expect refused.status() == 409 and refused.text_at("code") == "retired"
+    }
+
+    expect admin.delete("{path}/{id + 1}").status() == 404
+    expect db1.holds(admin) == [(id, 1)]
+    expect admin.get("/machines/{db1.id}/plan").json_at("delete") == `["d","c"]`
+  })
+}
