@@ -105,14 +105,24 @@ pub fn OneMachine.writable_snapshots(self) -> sql.Writable<Snapshots, sql.Everyo
   Snapshots.rows().restrict_to("machine_id = {@id}")
 }
 
+// An agent's plan depends on the admin's holds too, but it mustn't be shown their reasons.
 pub fn OneMachine.all_holds(self) -> sql.Rows<Holds> {
   Holds.rows().where("machine_id = {@id}").read_only()
 }
 
-pub fn OneMachine.holds(self, _: Holder) -> sql.Rows<Holds> { @all_holds() }
+pub fn OneMachine.holds(self, caller: Holder) -> sql.Rows<Holds> {
+  @holds_in_reach(caller).read_only()
+}
 
-pub fn OneMachine.writable_holds(self, _: Holder) -> sql.Writable<Holds, sql.Everyone> {
-  Holds.rows().restrict_to("machine_id = {@id}")
+pub fn OneMachine.writable_holds(self, caller: Holder) -> sql.Writable<Holds, sql.Everyone> {
+  @holds_in_reach(caller)
+}
+
+fn OneMachine.holds_in_reach(self, caller: Holder) -> sql.Writable<Holds, sql.Everyone> {
+  Holds.rows().restrict_to(match caller {
+    :admin => "machine_id = {@id}"
+    :agent => "machine_id = {@id} and placed_by = 'agent'"
+  })
 }
 
 pub fn alert_times() -> jobs_sql.Times<Machines, tables.Nobody> {

@@ -100,7 +100,7 @@ test "a key that's made while its machine is being retired doesn't work" {
   })
 }
 
-type Write = report | set_policy | replace_key | retire
+type Write = report | set_policy | replace_key | retire | hold_as_admin | hold_as_agent
 
 test "writes that queue for a machine never deadlock, and leave at most one key" {
   set_time_limit(120s)
@@ -115,14 +115,18 @@ test "writes that queue for a machine never deadlock, and leave at most one key"
         :set_policy => admin.put("/machines/{db1.id}/policy", json.encode(scenes.two_days()))
         :replace_key => admin.post("/machines/{db1.id}/key", "")
         :retire => admin.post("/machines/{db1.id}/retire", "")
+        :hold_as_admin => admin.post(db1.holds_path(), scenes.on_span("2027-01-01T00:00:00Z"))
+        :hold_as_agent => db1.agent.post("/holds", scenes.on_span("2027-01-01T00:00:00Z"))
       }
     }))
 
     expect not since.was_logged("deadlock")
     var agents: List<scenarios.TestClient> = [db1.agent]
-    for reply in replies {
+    for at, reply in replies {
       expect reply.status() is 200 | 201 | 204 | 401 | 409
-      if reply.status() == 201 { agents.push(agent_with_key("db1", reply.text_at("key"))) }
+      if writes[at] is :replace_key and reply.status() == 201 {
+        agents.push(agent_with_key("db1", reply.text_at("key")))
+      }
     }
 
     expect agents.count(agent => agent.get("/plan").status() == 200)

@@ -8,7 +8,7 @@ import server/http { Created }
 import server/row
 import server/row_ids { Id }
 import server/verbs { Verbs }
-import ./access { Admin, Holder, Holds, Machines, OneMachine }
+import ./access { Admin, Agent, Holder, Holds, Machines, OneMachine }
 import ./coverage { Hold, Scope }
 import ./history { History }
 import ./machines
@@ -21,8 +21,13 @@ const max_per_holder = 100
 pub fn add_routes(edit router: http.Router<Text>) {
   router.with(snapshots.room_for_full_machine, slow => {
     slow.change("POST /machines/:id/holds", place_as_admin)
-    slow.query("GET /machines/:id/holds", list_as_admin)
+    slow.read("GET /machines/:id/holds", list_as_admin)
     slow.change("DELETE /machines/:id/holds/:hold", release_as_admin)
+    slow.with(http.Options { caller_kinds: ["device"] }, agents => {
+      agents.change("POST /holds", place_as_agent)
+      agents.read("GET /holds", list_as_agent)
+      agents.change("DELETE /holds/:hold", release_as_agent)
+    })
   })
 }
 
@@ -52,10 +57,8 @@ fn place_as_admin(admin: Admin, edit tx: Tx, id: Id<Machines>, new: NewHold) -> 
   Created(place(edit tx, access.any_machine(admin, id), :admin, new))
 }
 
-fn list_as_admin(admin: Admin, edit tx: Tx, id: Id<Machines>) -> Listed {
-  machine = access.any_machine(admin, id)
-  _ = error.found(tx.one<Int>("select id from {machine.row()}"))
-  list(edit tx, machine, :admin)
+fn list_as_admin(admin: Admin, id: Id<Machines>) -> Listed {
+  list(access.any_machine(admin, id), :admin)
 }
 
 fn release_as_admin(admin: Admin, edit tx: Tx, id: Id<Machines>, hold: Id<Holds>) {
@@ -65,6 +68,18 @@ fn release_as_admin(admin: Admin, edit tx: Tx, id: Id<Machines>, hold: Id<Holds>
   _ = error.found(tx.one<Int>("select id from {machine.holds(:admin)} where id = {hold}"))
   _ = machines.lock_active(edit tx, admin, id)
   release(edit tx, machine, :admin, hold)
+}
+
+fn place_as_agent(agent: Agent, edit tx: Tx, new: NewHold) -> Created<Placed> {
+  machine = access.lock_own_machine(edit tx, agent)
+  Created(place(edit tx, machine, :agent, new))
+}
+
+fn list_as_agent(agent: Agent) -> Listed { list(access.own_machine(agent), :agent) }
+
+fn release_as_agent(agent: Agent, edit tx: Tx, hold: Id<Holds>) {
+  machine = access.lock_own_machine(edit tx, agent)
+  release(edit tx, machine, :agent, hold)
 }
 
 // The machine is locked, so its holds' ids are in the order that they were placed.
@@ -94,9 +109,13 @@ fn place(edit tx: Tx, machine: OneMachine, holder: Holder, new: NewHold) -> Plac
   }
 }
 
-fn list(edit tx: Tx, machine: OneMachine, holder: Holder) -> Listed {
-  saved = tx.all<SavedHold>("select * from {machine.holds(holder)} order by id")
-  known = snapshots.read_history(edit tx, machine)
+fn list(machine: OneMachine, holder: Holder) -> Listed {
+  (saved, known) = db.snapshot(tx => {
+    _ = error.found(tx.one<Int>("select id from {machine.row()}"))
+    rows = tx.all<SavedHold>("select * from {machine.holds(holder)} order by id")
+    (rows, snapshots.read_history(edit tx, machine))
+  })
+
   Listed { holds: saved.map(hold => hold.shown(known)) }
 }
 

@@ -1,7 +1,9 @@
+import tasks
 import time
 import server/scenarios { checkpoint, kill, move_clock, start }
 import ./scenes {
-  enroll, on_name, on_span, signed_in_admin, taken, two_days, with_example, with_server,
+  TestMachine, agent_with_key, held_up_by, ids_and_counts, enroll, on_name, on_span,
+  signed_in_admin, taken, two_days, with_example, with_server,
 }
 
 with scenarios
@@ -170,5 +172,81 @@ test "a retired machine's holds can be listed, but not changed" {
     expect admin.delete("{path}/{id + 1}").status() == 404
     expect db1.holds(admin) == [(id, 1)]
     expect admin.get("/machines/{db1.id}/plan").json_at("delete") == `["d","c"]`
+  })
+}
+
+test "an agent reaches the holds that its machine's agent placed, under any key, and no others" {
+  with_example((admin, db1) => {
+    db2 = enroll(admin, "db2")
+    _ = db1.report([taken("g", "2027-01-03T01:00:00Z")])
+    placed = db1.agent.post("/holds", on_name("d"))
+    expect placed.status() == 201 and placed.text_at("by") == "agent"
+    expect placed.json_at("rescued") == `["d"]`
+    endless = admin.post(db1.holds_path(), on_span("2027-01-04T14:00:00Z"))
+    expect endless.int_at("covers") == 2 and endless.json_at("rescued") == "[]"
+    expect not endless.contains("taken_before")
+    (own, admins) = (placed.int_at("id"), endless.int_at("id"))
+    expect db1.reasons_for("e") == "\{\"daily\":\"2027-01-04\",\"base_of\":\"f\",\"held\":{admins}}"
+
+    renewed = TestMachine {
+      id: db1.id,
+      agent: agent_with_key("db1", admin.post("/machines/{db1.id}/key", "").text_at("key")),
+    }
+
+    expect ids_and_counts(renewed.agent.get("/holds")) == [(own, 1)]
+    expect renewed.agent.delete("/holds/{admins}").status() == 404
+    expect ids_and_counts(db2.agent.get("/holds")) == []
+    expect db2.agent.delete("/holds/{own}").status() == 404
+    expect admin.delete("{db2.holds_path()}/{own}").status() == 404
+    for outsider in [db1.agent, admin] {
+      expect outsider.get("/holds").status() == 401
+      expect outsider.post("/holds", on_name("c")).status() == 401
+      expect outsider.delete("/holds/{own}").status() == 401
+    }
+
+    expect renewed.to_delete() == "c g b a" and db1.holds(admin) == [(own, 1), (admins, 2)]
+    expect renewed.agent.delete("/holds/{own}").status() == 204
+    expect renewed.agent.delete("/holds/{own}").status() == 404
+    expect renewed.to_delete() == "d c g b a"
+  })
+}
+
+test "the admin and the agent may each have 100 holds, even if they ask at once" {
+  set_time_limit(120s)
+  with_example((admin, db1) => {
+    body = on_span("2027-01-01T00:00:00Z")
+    for (caller, path) in [(copy db1.agent, Text("/holds")), (copy admin, db1.holds_path())] {
+      for _ in 0..99 { expect caller.post(path, body).status() == 201 }
+      replies = held_up_by(:machines, () => tasks.map_index(3, _ => caller.post(path, body)))
+      expect replies.map(reply => reply.status()).sorted() == [201, 409, 409]
+      expect replies.count(reply => reply.contains("too_many_holds")) == 2
+    }
+
+    ids = db1.holds(admin).map(((id, _)) => id)
+    expect ids.size == 200 and db1.plan().keep.all(kept => kept.reasons.held == ids[0])
+    expect enroll(admin, "db2").agent.post("/holds", body).status() == 201
+
+    expect admin.delete("{db1.holds_path()}/{ids[50]}").status() == 204
+    expect admin.post(db1.holds_path(), body).text_at("code") == "too_many_holds"
+    expect db1.agent.post("/holds", body).status() == 201
+  })
+}
+
+test "a hold that's sent again with its key gets its first answer, and never another caller's" {
+  with_example((admin, db1) => {
+    db2 = enroll(admin, "db2")
+    body = on_span("2027-01-01T00:00:00Z")
+    agent = db1.agent.with_header("idempotency-key", "before-the-upgrade")
+    first = agent.post("/holds", body)
+    expect first.json_at("rescued") == `["d","c","b","a"]`
+    expect agent.post("/holds", body).body == first.body
+    expect db1.holds(admin) == [(first.int_at("id"), 6)]
+
+    other = db2.agent.with_header("idempotency-key", "before-the-upgrade").post("/holds", body)
+    expect other.json_at("rescued") == "[]" and db2.holds(admin) == [(other.int_at("id"), 0)]
+
+    // The caller mustn't be told that a hold stands once it has been released.
+    _ = db1.agent.delete("/holds/{first.int_at("id")}")
+    expect agent.post("/holds", body).status() == 409 and db1.holds(admin) == []
   })
 }

@@ -30,7 +30,7 @@ claim never uses tables.Shared.rows except [
   OneMachine.snapshots,
   OneMachine.writable_snapshots,
   OneMachine.all_holds,
-  OneMachine.writable_holds,
+  OneMachine.holds_in_reach,
 ]
 
 claim never uses tables.Shared.whole except [

@@ -64,6 +64,21 @@ test "an agent is silent if it only asks, or its reports are refused" {
   })
 }
 
+test "placing and releasing holds doesn't end a silence" {
+  with_server(() => {
+    (admin, since) = (signed_in_admin(), checkpoint())
+    db1 = enroll(admin, "db1", allowing(3_600))
+    move_clock(30m)
+    for (caller, path) in [(copy db1.agent, Text("/holds")), (copy admin, db1.holds_path())] {
+      id = caller.post(path, scenes.on_span("2027-01-01T00:00:00Z")).int_at("id")
+      expect caller.delete("{path}/{id}").status() == 204
+    }
+
+    move_clock(30m)
+    expect mails_settle_at(since, 1)
+  })
+}
+
 test "a new policy moves the deadline, and doesn't repeat a mail" {
   with_server(() => {
     (admin, since) = (signed_in_admin(), checkpoint())
