@@ -1,4 +1,4 @@
-// Mails the admin about an agent that has gone silent.
+// Mails the admin about an agent that has gone silent, or has lost snapshots that were held.
 import json { Json }
 import settings
 import smtp { Address, Mailbox }
@@ -27,6 +27,24 @@ pub fn add(edit tx: Tx, silence: Silence) {
   Alerts {}.add(edit tx, "{silence.machine_id}", silence)
 }
 
+// What one report cost a machine's holds.
+pub data Loss { machine_id: Int, name: Text, holds: List<HoldLoss> }
+pub data HoldLoss { id: Int, reason: Text, count: Int }
+Loss is Json { is_saved = true }
+
+data Losses {}
+
+Losses is jobs_sql.Queue<Text> {
+  name = "losses"
+  Value = Loss
+}
+
+pub fn add_loss(edit tx: Tx, loss: Loss) {
+  claim jobs_sql.Queue.add called
+
+  Losses {}.add(edit tx, "{loss.machine_id}", loss)
+}
+
 pub type Mailer { relay: mail.Relay, sender: Address, admin: Address }
 
 pub fn Mailer.from_settings() -> Mailer {
@@ -50,13 +68,31 @@ fn open_relay() -> mail.Relay {
   mail.relay_plain("SMTP") catch _ { mail.relay("SMTP") }
 }
 
-// Runs until the server stops. A mail waits for as long as the relay is down or refuses it.
+// A mail waits for as long as the relay is down or refuses it.
+fn until_sent() -> jobs.Options { jobs.Options { give_up: :not_ever } }
+
+// These two run until the server stops.
 pub fn Mailer.send_alerts(self) {
-  options = jobs.Options { give_up: :not_ever }
-  Alerts {}.run_calls(:one_peer, (_: Text, job: jobs.Job<Silence>) => @send(job), options)
+  Alerts {}.run_calls(:one_peer, (_: Text, job: jobs.Job<Silence>) => {
+    @send(
+      job.idempotency_key,
+      "The backup agent on {job.value.name} is silent",
+      job.value.describe(),
+    )
+  }, until_sent())
 }
 
-fn Mailer.send(self, job: jobs.Job<Silence>) {
+pub fn Mailer.send_losses(self) {
+  Losses {}.run_calls(:one_peer, (_: Text, job: jobs.Job<Loss>) => {
+    @send(
+      job.idempotency_key,
+      "Held snapshots on {job.value.name} were deleted",
+      job.value.describe(),
+    )
+  }, until_sent())
+}
+
+fn Mailer.send(self, key: Str, subject: Str, text: Str) {
   // The mail goes to the admin, and its job is only done once the relay has taken it.
   claim before mail.try_send_smtp(_, _, sent) { sent.to.size == 1 and sent.to[0].address == @admin }
   claim if succeeds { mail.try_send_smtp returned :done(_) }
@@ -64,12 +100,12 @@ fn Mailer.send(self, job: jobs.Job<Silence>) {
   message = smtp.Mail {
     sender: Mailbox { name: "", address: @sender },
     to: [Mailbox { name: "", address: @admin }],
-    subject: "The backup agent on {job.value.name} is silent",
-    text: job.value.describe(),
+    subject,
+    text,
   }
 
-  match mail.try_send_smtp(@relay, job.idempotency_key, message) {
-    // A full mailbox or a wrong address can be put right, and this silence gets no other mail.
+  match mail.try_send_smtp(@relay, key, message) {
+    // A full mailbox or a wrong address can be put right, and this news gets no other mail.
     :give_up(refusal, _) => fail refusal
     verdict => jobs.require_sent(verdict)
   }
@@ -87,6 +123,19 @@ fn Silence.describe(self) -> Text {
     Its policy allows {time.format_duration(Duration.from_seconds(@allowed_seconds))} of silence.
 
     If the machine is no longer in use, retire it.
+
+    """
+}
+
+fn Loss.describe(self) -> Text {
+  lines = @holds.map(hold => {
+    "Hold {hold.id} lost {hold.count.with_noun("snapshot", "snapshots")}. Its reason: {hold.reason}"
+  })
+
+  """
+    The backup agent on {@name} (machine {@machine_id}) reported held snapshots as deleted.
+
+    {lines.join("\n")}
 
     """
 }

@@ -9,8 +9,9 @@ import server/row
 import server/row_ids { Id }
 import server/verbs { Verbs }
 import ./access { Admin, Agent, Holder, Holds, Machines, OneMachine }
+import ./alerts { HoldLoss, Loss }
 import ./coverage { Hold, Scope }
-import ./history { History }
+import ./history { History, Snapshot }
 import ./machines
 import ./names { Name }
 import ./retention
@@ -146,4 +147,31 @@ fn SavedHold.shown(self, known: History) -> ShownHold {
     placed_at: @placed_at,
     covers: known.snapshots.count(taken => scope.covers(taken)),
   }
+}
+
+// ## Losing a held snapshot
+
+// `known` is what was on record before the report. The mail is queued in the report's transaction,
+// so a crash can't lose or repeat it.
+pub fn note_deletions(edit tx: Tx, machine: OneMachine, known: History, deleted: [Name]) {
+  if deleted.is_empty() { return }
+  standing = tx.all<SavedHold>("select * from {machine.all_holds()} order by id")
+  holds = losses(standing, known.snapshots, deleted)
+  if holds.is_empty() { return }
+  name = row.required(tx.one<Text>("select name from {machine.row()}"))
+  alerts.add_loss(edit tx, Loss { machine_id: machine.id.value, name, holds })
+}
+
+fn losses(standing: [SavedHold], known: [Snapshot], deleted: [Name]) -> List<HoldLoss> {
+  if standing.is_empty() { return [] }
+  names = Set<Text>.of(deleted)
+  gone = known.filter(taken => names.has(taken.name))
+  standing.filter_map(saved => {
+    count = gone.count(taken => saved.hold.scope.covers(taken))
+    if count > 0 {
+      some(HoldLoss { id: saved.hold.id, reason: saved.reason, count })
+    } else {
+      none
+    }
+  })
 }

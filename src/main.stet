@@ -94,6 +94,7 @@ fn add_routes(edit router: http.Router<Text>, mailer: Mailer) {
   holds.add_routes(edit router)
   router.background(silence.watch)
   router.background(() => mailer.send_alerts())
+  router.background(() => mailer.send_losses())
   router.health("/healthz", () => true)
 }
 

@@ -7,7 +7,8 @@ import server/scenarios {
 }
 import ./policy { Policy, SilenceSeconds }
 import ./scenes {
-  Lock, admin_email, enroll, held_up_by, signed_in_admin, taken, two_days, with_server,
+  Lock, admin_email, enroll, held_up_by, mails_settle_at, signed_in_admin, taken, two_days,
+  with_server,
 }
 
 with scenarios
@@ -18,12 +19,6 @@ fn allowing(seconds: SilenceSeconds) -> Policy {
 
 fn allow(admin: TestClient, id: Int, seconds: SilenceSeconds) -> Int {
   admin.put("/machines/{id}/policy", json.encode(allowing(seconds))).status()
-}
-
-// True if the admin has had this many mails within a few seconds, and then gets no more.
-fn mails_settle_at(since: Checkpoint, count: Int) -> Bool {
-  becomes_true(5s, () => since.outgoing_calls("MAIL {admin_email}").size == count)
-    and consistently(5s, () => since.outgoing_calls("MAIL").size == count)
 }
 
 test "each silence is mailed once, and not before its time" {
@@ -239,12 +234,17 @@ test "the admin is mailed whatever fails as the silence is noticed" {
   })
 }
 
-// The test above found this case, in which the server exited while it set up the admin's account.
+// The test above found these cases, in which the server exited at one or the other step of setting
+// up the admin's account. If an edit shifts them, take that step's retries out and search again.
 test "the admin is mailed if the database drops its connections during a restart" {
+  faults = each(
+    "random_fault(step, 1), random_fault(step, 15), random_fault(step, 16), order(4091629824), dice(754472)",
+    "random_fault(step, 1), random_fault(step, 7), random_fault(step, 8), order(3279641472), dice(14604)",
+  )
+
   with_server(() => {
     _ = enroll(signed_in_admin(), "db1", allowing(3_600))
     since = checkpoint()
-    faults = "random_fault(step, 1), random_fault(step, 8), random_fault(step, 9), order(4015401472), dice(198544)"
     simulate(replay: faults, () => {
       move_clock(1h)
       scenarios.wait(2s)

@@ -8,6 +8,7 @@ import server/verbs { Verbs }
 import ./access { Admin, Agent, Machines, OneMachine }
 import ./coverage { Hold }
 import ./history { History, Snapshot }
+import ./holds
 import ./names { Name }
 import ./policy { Policy }
 import ./reports { Refusal, Report }
@@ -54,6 +55,7 @@ fn save_report(agent: Agent, edit tx: Tx, report: Report) {
   known = read_history(edit tx, machine)
   added = report.check(known, Clock.now()) catch refusal { fail explain(refusal) }
   save_changes(edit tx, machine, added, report.deleted)
+  holds.note_deletions(edit tx, machine, known, report.deleted)
   silence.note_report(edit tx, machine)
 }
 
@@ -105,11 +107,11 @@ fn read_plan(machine: OneMachine) -> Plan {
       and any Tx.all<Hold>(_, _) returned rows { rows == standing }
   }
 
-  (current, known, holds) = db.snapshot(tx => {
+  (current, known, in_force) = db.snapshot(tx => {
     (read_policy(edit tx, machine), read_history(edit tx, machine), read_holds(edit tx, machine))
   })
 
-  retention.plan(known, current, holds)
+  retention.plan(known, current, in_force)
 }
 
 pub fn read_policy(edit tx: Tx, machine: OneMachine) -> Policy {

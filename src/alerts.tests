@@ -1,0 +1,126 @@
+// The mail about held snapshots that were lost. silence.tests has the other.
+import server/scenarios {
+  Checkpoint, becomes_true, checkpoint, day, kill, last_as_reply, move_clock, set_peer, start,
+}
+import ./scenes {
+  admin_email, enroll, mails_settle_at, on_name, on_span, taken, two_days, with_example,
+}
+
+with scenarios
+
+// Returns what the latest mail says about each hold.
+fn mailed_losses(since: Checkpoint) -> List<Text> {
+  lines = last_as_reply(since.outgoing_calls("MAIL")).body.lines()
+  lines.filter(line => line.starts_with("Hold ")).map(line => Text(line))
+}
+
+test "a report that deletes held snapshots is taken, and mailed once" {
+  with_example((admin, db1) => {
+    since = checkpoint()
+    _ = db1.report([taken("g", "2027-01-03T01:00:00Z")])
+    own = db1.agent.post("/holds", on_name("d", reason: "upgrade")).int_at("id")
+    admins = admin.post(db1.holds_path(), on_span("2027-01-04T14:00:00Z")).int_at("id")
+    expect db1.report([], ["e"]).text_at("code") == "still_needed"
+    expect mails_settle_at(since, 0)
+
+    expect db1.report([], ["d", "f"]).status() == 204
+    expect mails_settle_at(since, 1)
+    sent = last_as_reply(since.outgoing_calls("MAIL"))
+    expect sent.header("subject") == "Held snapshots on db1 were deleted"
+    expect sent.contains("on db1 (machine {db1.id})")
+    expect mailed_losses(since) == [
+      "Hold {own} lost 1 snapshot. Its reason: upgrade",
+      "Hold {admins} lost 1 snapshot. Its reason: audit",
+    ]
+
+    expect db1.report([], ["d", "f"]).status() == 204
+    expect db1.holds(admin) == [(own, 0), (admins, 1)] and db1.to_delete() == "g b a"
+
+    // Another snapshot with the name isn't held, but the first one is if it comes back.
+    _ = db1.report([taken("d", "2027-01-01T12:00:00Z")])
+    expect db1.holds(admin) == [(own, 0), (admins, 1)] and db1.to_delete() == "g b d a"
+    expect db1.report([], ["d"]).status() == 204
+    _ = db1.report([taken("d", "2027-01-04T02:00:00Z")])
+    expect db1.held_by("d") == own and db1.to_delete() == "g b a"
+    expect mails_settle_at(since, 1)
+  })
+}
+
+test "a lost snapshot counts once for each hold that covered it, and no other is named" {
+  with_example((admin, db1) => {
+    since = checkpoint()
+    ids = [
+      on_name("b"),
+      on_name("f"),
+      on_span("2027-01-02T00:00:00Z", "2027-01-04T00:00:00Z"),
+      on_name("c"),
+    ].map(body => admin.post(db1.holds_path(), body).int_at("id"))
+
+    _ = admin.delete("{db1.holds_path()}/{ids[3]}")
+    _ = enroll(admin, "db2").agent.post("/holds", on_span("2027-01-01T00:00:00Z"))
+    expect db1.report([], ["d", "unknown"]).status() == 204
+    expect mails_settle_at(since, 0)
+
+    expect db1.report([], ["b", "c", "b", "a", "unknown"]).status() == 204
+    expect mails_settle_at(since, 1)
+    expect mailed_losses(since) == [
+      "Hold {ids[0]} lost 1 snapshot. Its reason: audit",
+      "Hold {ids[2]} lost 2 snapshots. Its reason: audit",
+    ]
+  })
+}
+
+test "the mail outlasts an outage, refusals, a restart, and the hold and its machine" {
+  set_time_limit(120s)
+  with_example((admin, db1) => {
+    since = checkpoint()
+    id = admin.post(db1.holds_path(), on_name("d")).int_at("id")
+    set_peer("smtp", :down)
+    expect db1.report([], ["d"]).status() == 204
+    expect admin.delete("{db1.holds_path()}/{id}").status() == 204
+    expect admin.post("/machines/{db1.id}/retire", "").status() == 204
+    for _ in 0..7 {
+      move_clock(day)
+      scenarios.wait(5s)
+    }
+
+    for code in [451, 550, 552, 554] {
+      set_peer("smtp", :status(code))
+      this_try = checkpoint()
+      move_clock(day)
+      expect becomes_true(2m, () => not this_try.outgoing_calls("RCPT").is_empty())
+      scenarios.wait(1s)
+    }
+
+    kill()
+    set_peer("smtp", :ok)
+    start([])
+    move_clock(1h)
+    expect mails_settle_at(since, 1)
+    expect mailed_losses(since) == ["Hold {id} lost 1 snapshot. Its reason: audit"]
+  })
+}
+
+test "the admin is mailed just if the deletion was saved, whatever fails" {
+  set_time_limit(5m)
+  with_example((admin, db1) => {
+    _ = admin.post(db1.holds_path(), on_name("d"))
+    since = checkpoint()
+    reply = simulate(() => {
+      sent = db1.report([], ["d"])
+      scenarios.wait(1s)
+      sent
+    })
+
+    if db1.kept().has("d") {
+      expect reply.end is not :status(204) and mails_settle_at(since, 0)
+      expect db1.report([], ["d"]).status() == 204
+    }
+
+    expect becomes_true(20m, () => not since.outgoing_calls("MAIL {admin_email}").is_empty())
+
+    // A mail may be sent twice, but as the same message, which a mailbox shows once.
+    ids = since.outgoing_calls("MAIL").map(call => last_as_reply([call]).header("message-id"))
+    expect Set.of(ids).size == 1
+  })
+}
