@@ -3,6 +3,8 @@
 
 It covers what the scenes can't: the largest requests, and many agents at once.
 """
+import email
+import email.policy
 import json
 import os
 import queue
@@ -18,7 +20,7 @@ from datetime import datetime, timedelta, timezone
 PORTS = [int(os.environ["PORT"]), int(os.environ["PORT"]) + 1]
 ADMIN = {"email": "admin@example.com", "password": "a long password"}
 POLICY = {"daily": 7, "weekly": 4, "monthly": 12, "time_zone": "UTC", "max_silence_seconds": 86400}
-MAX_PER_REPORT, MAX_PER_MACHINE = 10_000, 100_000
+MAX_PER_REPORT, MAX_PER_MACHINE, MAX_HOLDS = 10_000, 100_000, 100
 mails = queue.Queue()
 
 
@@ -122,6 +124,56 @@ def test_a_full_machine(admin):
     assert [kept["name"] for kept in call("GET", "/plan", key)["keep"]] == ["fresh"]
 
 
+def test_holds_on_a_full_machine(admin):
+    def quickly(*request, **options):
+        began = time.monotonic()
+        reply = call(*request, **options)
+        took = time.monotonic() - began
+        assert took < 8, f"{request[:2]} took {took:.1f} s"
+        return reply
+
+    path = f"/machines/{call('POST', '/machines', admin, {'name': 'held', 'policy': POLICY})['id']}"
+    key = call("POST", f"{path}/key", admin, {"password": ADMIN["password"]})["key"]
+    names = [str(n).rjust(255, '"') for n in range(MAX_PER_MACHINE)]
+    everything = {"reason": '"é' * 85, "taken_from": "2024-01-01T00:00:00Z"}
+
+    # A hold is quicker to place on an empty machine, so only the last ones wait until it's full.
+    holders = [("/holds", key), (f"{path}/holds", admin)]
+    ids = [call("POST", *holder, everything)["id"] for holder in holders for _ in range(MAX_HOLDS - 1)]
+    for batch in in_batches([snapshot(name, n) for n, name in enumerate(names)]):
+        call("POST", "/reports", key, {"snapshots": batch})
+    for holder in holders:
+        placed = quickly("POST", *holder, everything, expected=201)
+        assert placed["covers"] == MAX_PER_MACHINE and placed["rescued"] == []
+        assert quickly("POST", *holder, everything, expected=409)["code"] == "too_many_holds"
+        ids.append(placed["id"])
+
+    plan = quickly("GET", "/plan", key, copy=1)
+    assert plan["delete"] == [] and len(plan["keep"]) == MAX_PER_MACHINE
+    assert {kept["reasons"]["held"] for kept in plan["keep"]} == {ids[0]}
+    listed = quickly("GET", f"{path}/holds", admin)["holds"]
+    assert [(hold["id"], hold["covers"]) for hold in listed] == [(id, MAX_PER_MACHINE) for id in ids]
+    assert len(quickly("GET", "/holds", key)["holds"]) == MAX_HOLDS
+    quickly("DELETE", f"{path}/holds/{ids.pop(1)}", admin)
+    ids.append(quickly("POST", "/holds", key, everything)["id"])
+
+    # This makes the longest mail.
+    quickly("POST", "/reports", key, {"deleted": names[:MAX_PER_REPORT]})
+    mail = email.message_from_string(mails.get(timeout=30), policy=email.policy.default)
+    assert mail["subject"] == "Held snapshots on held were deleted"
+    assert [line for line in mail.get_content().splitlines() if line.startswith("Hold ")] == [
+        f"Hold {id} lost {MAX_PER_REPORT:,} snapshots. Its reason: {everything['reason']}" for id in ids
+    ]
+
+    # And this makes the longest answer.
+    call("POST", "/reports", key, {"snapshots": [snapshot(name, n) for n, name in enumerate(names[:MAX_PER_REPORT])]})
+    for id in ids:
+        call("DELETE", f"{path}/holds/{id}", admin)
+    doomed = call("GET", "/plan", key)["delete"]
+    assert quickly("POST", "/holds", key, everything)["rescued"] == doomed and len(doomed) > 99_900
+    assert mails.empty()
+
+
 def test_many_agents_at_once(admin):
     def back_up_nightly(key):
         """Takes a full snapshot each Monday, and an incremental on the other nights."""
@@ -190,6 +242,7 @@ def main():
             test_many_agents_at_once,
             test_a_busy_agent_is_shut_out,
             test_a_full_machine,
+            test_holds_on_a_full_machine,
         ]:
             began = time.monotonic()
             test(admin)
