@@ -1,9 +1,10 @@
 // The mail about held snapshots that were lost. silence.tests has the other.
+import tasks
 import server/scenarios {
   Checkpoint, becomes_true, checkpoint, day, kill, last_as_reply, move_clock, set_peer, start,
 }
 import ./scenes {
-  admin_email, enroll, mails_settle_at, on_name, on_span, taken, two_days, with_example,
+  admin_email, enroll, held_up_by, mails_settle_at, on_name, on_span, taken, two_days, with_example,
 }
 
 with scenarios
@@ -122,5 +123,44 @@ test "the admin is mailed just if the deletion was saved, whatever fails" {
     // A mail may be sent twice, but as the same message, which a mailbox shows once.
     ids = since.outgoing_calls("MAIL").map(call => last_as_reply([call]).header("message-id"))
     expect Set.of(ids).size == 1
+  })
+}
+
+test "a snapshot that's held and deleted at once is either unknown to the hold, or mailed" {
+  set_time_limit(120s)
+  is_admin = each(true, false)
+  report_after = each(0ms, 500ms, 1s)
+  with_example((admin, db1) => {
+    since = checkpoint()
+    (holder, path) = if is_admin {
+      (copy admin, db1.holds_path())
+    } else {
+      (copy db1.agent, Text("/holds"))
+    }
+
+    (placed, deleted) = held_up_by(
+      :machines,
+      () => tasks.all(
+        () => {
+          scenarios.wait(500ms)
+          holder.post(path, on_name("d"))
+        },
+        () => {
+          scenarios.wait(report_after)
+          db1.report([], ["d"])
+        },
+      ),
+    )
+
+    expect deleted.status() == 204
+    if placed.status() == 201 {
+      expect report_after > 0ms
+        and placed.json_at("rescued") == `["d"]`
+        and mails_settle_at(since, 1)
+    } else {
+      expect report_after < 1s
+        and placed.text_at("code") == "unknown_snapshot"
+        and mails_settle_at(since, 0)
+    }
   })
 }

@@ -250,3 +250,53 @@ test "a hold that's sent again with its key gets its first answer, and never ano
     expect agent.post("/holds", body).status() == 409 and db1.holds(admin) == []
   })
 }
+
+test "of holds that are placed at once, the earlier one rescues and is named" {
+  with_example((admin, db1) => {
+    (one, other) = simulate(
+      only: [],
+      () => tasks.all(
+        () => admin.post(db1.holds_path(), on_name("b")),
+        () => db1.agent.post("/holds", on_name("b")),
+      ),
+    )
+
+    replies = [one, other].sorted_by(reply => reply.int_at("id"))
+    expect replies.map(reply => reply.json_at("rescued")) == [`["b","a"]`, "[]"]
+    expect db1.held_by("b") == replies[0].int_at("id")
+  })
+}
+
+test "a hold isn't placed or released behind its machine's retirement" {
+  is_release = each(true, false)
+  with_example((admin, db1) => {
+    path = db1.holds_path()
+    id = admin.post(path, on_name("b")).int_at("id")
+    (retired, late) = held_up_by(
+      :machines,
+      () => tasks.all(
+        () => admin.post("/machines/{db1.id}/retire", ""),
+        () => {
+          scenarios.wait(500ms)
+          if is_release { admin.delete("{path}/{id}") } else { admin.post(path, on_name("c")) }
+        },
+      ),
+    )
+
+    expect retired.status() == 204 and late.text_at("code") == "retired"
+    expect db1.holds(admin) == [(id, 1)]
+  })
+}
+
+test "a hold that was answered stands, and one that's sent again is placed once, whatever fails" {
+  set_time_limit(5m)
+  with_example((admin, db1) => {
+    agent = db1.agent.with_header("idempotency-key", "before-the-upgrade")
+    reply = simulate(() => agent.post("/holds", on_name("b")))
+    expect reply.end is not :status(201) or db1.to_delete() == "d c"
+
+    again = agent.post("/holds", on_name("b"))
+    expect again.json_at("rescued") == `["b","a"]`
+    expect db1.holds(admin) == [(again.int_at("id"), 1)] and db1.to_delete() == "d c"
+  })
+}
