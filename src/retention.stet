@@ -254,7 +254,46 @@ pub fn plan(history: History, policy: Policy, holds: [Hold]) -> Plan uses nothin
 
 // Returns the names that a new hold takes off the list to delete, newest first.
 pub fn rescued_by(new: Hold, history: History, policy: Policy, standing: [Hold]) -> List<Text> {
+  spec after = plan(history, policy, standing + [new])
+  claim result == plan(history, policy, standing).delete.filter(name => not after.delete.has(name))
+
   listed = plan(history, policy, standing).delete
   still_listed = Set.of(plan(history, policy, standing + [new]).delete)
   listed.filter(name => not still_listed.has(name))
+}
+
+// Placing holds never puts a snapshot on the list to delete, and releasing them never takes one
+// off.
+pub proof fn holds_only_keep(
+  history: History,
+  policy: Policy,
+  fewer: List<Hold>,
+  more: List<Hold>,
+) {
+  require every hold in fewer { more.has(hold) }
+  claim every name in plan(history, policy, more).delete {
+    plan(history, policy, fewer).delete.has(name)
+  }
+
+  if plan(history, policy, fewer) returns before and plan(history, policy, more) returns after {
+    survivors_carry_over(history.snapshots, before.delete, after.delete, history.snapshots.size)
+  }
+}
+
+// If a snapshot can only be new to the second list when a newer one is too, then none is.
+proof fn survivors_carry_over(snapshots: [Snapshot], first: [Text], second: [Text], end: Int) {
+  require 0 <= end <= snapshots.size
+  require every at in 0..snapshots.size {
+    if not first.has(snapshots[at].name) and second.has(snapshots[at].name) {
+      any newer in 0..at {
+        not first.has(snapshots[newer].name) and second.has(snapshots[newer].name)
+      }
+    }
+  }
+
+  claim every at in 0..end {
+    first.has(snapshots[at].name) or not second.has(snapshots[at].name)
+  }
+
+  if end > 0 { survivors_carry_over(snapshots, first, second, end - 1) }
 }
