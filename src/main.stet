@@ -64,6 +64,24 @@ claim before OneMachine.writable_snapshots(machine) inside db.change {
 claim never uses OneMachine.writable_snapshots except [snapshots.save_changes]
 claim never uses snapshots.save_changes except [snapshots.save_report]
 
+// Only the admin's requests reach the holds that the admin placed. Otherwise those are only read
+// for a plan, which leaves out their reasons, and for a mail to the admin.
+claim before OneMachine.holds_in_reach(machine, caller) inside http.run_route {
+  may_reach(machine) and (caller is :agent or access.any_machine called)
+}
+
+claim before OneMachine.all_holds(machine) inside http.run_route { may_reach(machine) }
+claim never uses OneMachine.all_holds except [snapshots.read_holds, holds.note_deletions]
+
+// A machine's holds only change once it's locked, and has been found to be in use or to have a key.
+claim before OneMachine.writable_holds(machine, _) inside db.change {
+  (any access.lock_own_machine(_, _) returned own { own.id == machine.id })
+    or any machines.lock_active(_, _, id) returned _ { id == machine.id }
+}
+
+claim never uses OneMachine.holds_in_reach except [OneMachine.holds, OneMachine.writable_holds]
+claim never uses OneMachine.writable_holds except [holds.place, holds.release]
+
 // A key is only made for a machine that's locked and in use, once its other keys have been revoked.
 claim before api_keys_sql.add(_, _, _, _, _, rights, _, _, _) inside idempotency_sql.write {
   any machines.lock_active(_, _, id) returned _ {
