@@ -126,6 +126,20 @@ fn release(edit tx: Tx, machine: OneMachine, holder: Holder, hold: Id<Holds>) {
 
 // Returns none if the hold names a snapshot that isn't on record.
 fn NewHold.scope_in(self, known: History) -> Scope? {
+  claim (result is none)
+    == (@snapshot is some(name) and not known.snapshots.any(taken => taken.name == name))
+
+  // Of what's on record, a hold on a name covers that snapshot and no other.
+  claim if result is some(scope) and @snapshot is some(name) {
+    every taken in known.snapshots { scope.covers(taken) == (taken.name == name) }
+  }
+
+  claim if result is some(scope) {
+    scope.snapshot == @snapshot
+      and scope.taken_before == @taken_before
+      and (@snapshot is not none or @taken_from == some(scope.taken_from))
+  }
+
   taken_from = if @snapshot is some(name) {
     known.snapshots.first_where(taken => taken.name == name)?.taken_at
   } else {
@@ -154,6 +168,21 @@ fn SavedHold.shown(self, known: History) -> ShownHold {
 // `known` is what was on record before the report. The mail is queued in the report's transaction,
 // so a crash can't lose or repeat it.
 pub fn note_deletions(edit tx: Tx, machine: OneMachine, known: History, deleted: [Name]) {
+  // One mail is queued if any hold lost a snapshot, and otherwise none.
+  claim alerts.add_loss.calls.size <= 1
+  claim before alerts.add_loss(_, loss) {
+    not loss.holds.is_empty()
+      and any Tx.all<SavedHold>(_, _) returned rows {
+        loss.holds == losses(rows, known.snapshots, deleted)
+      }
+  }
+
+  claim if succeeds and not deleted.is_empty() {
+    any Tx.all<SavedHold>(_, _) returned rows {
+      losses(rows, known.snapshots, deleted).is_empty() or alerts.add_loss returned _
+    }
+  }
+
   if deleted.is_empty() { return }
   standing = tx.all<SavedHold>("select * from {machine.all_holds()} order by id")
   holds = losses(standing, known.snapshots, deleted)
@@ -162,7 +191,26 @@ pub fn note_deletions(edit tx: Tx, machine: OneMachine, known: History, deleted:
   alerts.add_loss(edit tx, Loss { machine_id: machine.id.value, name, holds })
 }
 
+spec fn count_lost(hold: Hold, known: [Snapshot], deleted: [Text]) -> Int {
+  known.count(taken => deleted.has(taken.name) and hold.scope.covers(taken))
+}
+
 fn losses(standing: [SavedHold], known: [Snapshot], deleted: [Name]) -> List<HoldLoss> {
+  // Each hold that lost snapshots is listed with its reason and their number, and no other is.
+  claim every saved in standing {
+    count_lost(saved.hold, known, deleted) == 0 or result.any(loss => {
+      loss.id == saved.hold.id
+        and loss.reason == saved.reason
+        and loss.count == count_lost(saved.hold, known, deleted)
+    })
+  }
+
+  claim every loss in result {
+    loss.count > 0 and any saved in standing {
+      loss.id == saved.hold.id and loss.count == count_lost(saved.hold, known, deleted)
+    }
+  }
+
   if standing.is_empty() { return [] }
   names = Set<Text>.of(deleted)
   gone = known.filter(taken => names.has(taken.name))

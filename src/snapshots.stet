@@ -51,6 +51,12 @@ fn save_report(agent: Agent, edit tx: Tx, report: Report) {
 
   claim if succeeds { save_changes returned _ and silence.note_report called }
 
+  // What the holds lost is worked out from the same record and the same deletions.
+  claim if succeeds { holds.note_deletions returned _ }
+  claim before holds.note_deletions(_, _, known, deleted) {
+    deleted == report.deleted and any read_history(_, _) returned on_record { on_record == known }
+  }
+
   machine = access.lock_own_machine(edit tx, agent)
   known = read_history(edit tx, machine)
   added = report.check(known, Clock.now()) catch refusal { fail explain(refusal) }
