@@ -1,12 +1,15 @@
 # Snapshot Retention Thinner
 
 An HTTP service on Postgres that tells backup agents which snapshots they may delete. It keeps the
-newest snapshot of each day, week and month that a machine's policy asks for, and every base that
-those depend on. It mails the admin when an agent goes silent.
+newest snapshot of each day, week and month that a machine's policy asks for, whatever is on hold,
+and every base that those depend on. It mails the admin when an agent goes silent, or loses a
+snapshot that was held.
 
 ## Running it
 Build it with `stet release`, which writes it to out/, and start out/main with these settings. It
-creates its own tables, and several copies can share a database.
+creates its own tables, and several copies can share a database. A build from before holds would
+list held snapshots for deletion. It won't start once this one has, but **stop any that's still running
+before you place a hold.**
 
 | Setting | |
 |-|-|
@@ -50,25 +53,46 @@ incremental that builds on it. `delete` has each incremental before its base, so
 partway. **An agent should only delete once all that it has taken has been reported and accepted,**
 since the service can't protect the base of an incremental that it hasn't heard of.
 
+A hold keeps a snapshot, or all that were taken in a span of time, until it's released:
+
+```sh
+curl -s $URL/holds --oauth2-bearer $KEY --json '{"reason": "being restored", "snapshot": "sun"}'
+curl -s $URL/machines/$ID/holds --oauth2-bearer $TOKEN --json '{"reason": "audit",
+  "taken_from": "2027-01-01T00:00:00Z", "taken_before": "2027-02-01T00:00:00Z"}'
+```
+```json
+{"id": 1, "reason": "being restored", "snapshot": "sun", "by": "agent",
+ "placed_at": "2027-01-07T09:30:00.123456Z", "covers": 1, "rescued": []}
+```
+
+`covers` counts the snapshots on record that it covers. In a plan, each has the reason `held`, which is
+the id of the earliest placed hold that covers it. `rescued` has the names that the new hold took off the
+list to delete, newest first. **The agent may already have that list, so check that they're still there.**
+
 | Route | Who | |
 |-|-|-|
 | `POST /reports` | Agent | Takes `snapshots` and `deleted`, or `{}` to show that it's alive. It's safe to send again until the next report. After that it needs its first `Idempotency-Key` header, which lasts a day. A refusal has a `code`, and the `field` at fault |
 | `GET /plan` | Agent | What to delete, and why the rest is kept |
+| `POST /holds` | Agent | Takes a `reason`, and either `snapshot` or `taken_from`, with an optional `taken_before`. May get 409 `unknown_snapshot` or `too_many_holds`. Sent again, it places another hold, unless it has its first `Idempotency-Key`. It then gets its first answer, or 409 if that was over 1 MiB or the hold has been released |
+| `GET /holds`, `DELETE /holds/:hold` | Agent | Lists the holds that its machine's agent placed, earliest first, or releases one |
 | `POST /login`, `/logout`, `/password` | Admin | The last takes `password` and `new_password` |
 | `POST /machines`, `GET /machines`, `GET /machines/:id` | Admin | The list has 100 to a page. Pass its `next` as `?after=` |
 | `PUT /machines/:id/policy` | Admin | Replaces the whole policy |
 | `GET /machines/:id/plan` | Admin | What the agent would be told |
+| `POST /machines/:id/holds`, `GET /machines/:id/holds`, `DELETE /machines/:id/holds/:hold` | Admin | As for the agent, but these reach all of the machine's holds |
 | `POST /machines/:id/key` | Admin | Makes a key, and revokes the last. Ten minutes after a login, it needs `password` |
 | `POST /machines/:id/retire` | Admin | Revokes the key and stops watching for silence, for good |
 
-NOTES.md has the open questions, and the finer rules.
+NOTES.md has the finer rules.
 
 ## What's proved, and what's tested
 ### Proved
-**Of a plan,** for any snapshots and policy:
+**Of a plan,** for any snapshots, policy and holds:
 - The newest snapshot of each bucket that the policy keeps isn't on the list to delete, and nor is
   the machine's latest snapshot. The buckets that it keeps are those with the most recent snapshots,
   which are the latest by date unless clocks went back past midnight.
+- Nor is any snapshot that a hold covers, and its `held` is the first of the holds that cover it.
+  Placing a hold never puts a snapshot on that list, and holds don't change what a bucket keeps.
 - No base of a surviving incremental is on that list, directly or through a chain. Wherever in the
   list an agent stops, nothing that's left has lost its base.
 - Each snapshot is on exactly one of the two lists, and both have the newest first. Each one that's
@@ -77,7 +101,13 @@ NOTES.md has the open questions, and the finer rules.
   time zone.
 
 The function that makes a plan can't read the clock or anything else, which the compiler checks, so
-the same snapshots and policy give the same plan.
+the same snapshots, policy and holds give the same plan.
+
+**Of a hold:**
+- One on a name covers just the snapshot with that name and the time that it had on record. One on a
+  span covers just those taken at or after its start and before its end.
+- What it rescues is the list to delete without it, less the list with it, in that order. That the
+  answer has those names, and the right count in `covers`, is only tested.
 
 **Of a report,** for any record that earlier reports have made:
 - If it's accepted, every incremental still has its base, and the record reads back as a history. Of
@@ -88,21 +118,28 @@ the same snapshots and policy give the same plan.
   twice if it's listed twice.
 - Its handler asks for the machine's lock, reads the record, checks the report against that and the
   clock, and saves just what passed. No other code writes snapshots.
+- If it deletes snapshots that were on record and held, its handler queues a mail, and otherwise it
+  doesn't. That's given the id, reason and count of each hold that lost some, and of no other. The
+  mail's wording is only tested.
 
 **Of callers,** for every route:
 - Unless a request is the admin's, it only asks for the rows of the machine that its key belongs to,
   and only once the key has been looked up and found to be live.
+- Unless a request is the admin's, it only asks to list or change the holds that an agent placed. The
+  admin's are only read for a plan, which isn't given their reasons, and for the mail about a loss.
+- Holds are only changed once their machine's lock has been asked for.
 - A key is only made after its machine's other keys have been revoked, and a machine has been locked
   and found to be in use. That it's the same machine is only tested. Retiring one revokes its keys.
 - Replacing a key and retiring a machine revoke its keys before they ask for its row.
 
-**Of silence:** the step that ends an overdue machine's watch also queues a mail. That mail is
-addressed to `ADMIN_EMAIL`, and its job doesn't succeed until the relay has taken it. That the job is
-never given up is only tested.
+**Of silence:** the step that ends an overdue machine's watch also queues a mail.
+
+**Of both kinds of mail:** each is addressed to `ADMIN_EMAIL`, and sending it doesn't succeed until the
+relay has taken it. That its job is never given up is only tested.
 
 **Where the proofs stop:** they know which functions are called, and with what, but not what a SQL
 statement does. So they take on trust that a machine's rows are the ones that its statements select,
-lock, add and delete, in the order that they were saved. They also trust Stet's libraries for keys,
+lock, add and delete, in the order that they were saved, and likewise an agent's holds. They also trust Stet's libraries for keys,
 sessions, jobs and mail, and its copy of the tz database.
 
 ### Checked at run time
@@ -112,6 +149,7 @@ The database refuses, whichever route or job sends it:
 - A machine in use that isn't watched, unless its deadline has passed, or that's watched for any
   other time. A watch can't end before it's due.
 - A report or a new policy for a retired machine, and bringing one back.
+- A hold whose span is empty, or that has both a name and an end.
 
 Each time that snapshots are read, the server checks that their names are unique and that no base is
 newer than what builds on it.
@@ -119,13 +157,15 @@ newer than what builds on it.
 ### Only tested
 - What the SQL statements do, reading and writing JSON, and which error a refused report gets.
 - Time zones' offsets.
+- Which requests for a hold are refused, the limit of 100, that a retired machine's holds don't
+  change, and that a hold doesn't end a silence.
 - That writes for a machine don't deadlock, that a busy agent can be shut out, and that a large
   report stays quick whatever else is in the database.
 - Signing in, that a revoked key is refused, and that no reply tells an outsider what an agent has
-  reported.
+  reported, or an agent what reason the admin gave for a hold.
 - That the watcher runs that step, and nothing else ends the watch of a machine in use. That each
   silence is mailed just once, and that a mail is retried after an outage or a refusal.
 
 The tests include plain models of the plan and of keys and silence, races, crashes and outages, a
 scene that's played with and without a secret, and two real copies of the server with 64 agents at
-once and a machine at its limit.
+once and a machine at its limits of snapshots and holds.
