@@ -108,3 +108,19 @@ test "a retired machine's snapshots stay as they are, even if its key wasn't rev
     expect test_db.rows("select name from snapshot") == [[some("full")]]
   })
 }
+
+fn insert_hold(machine: Int, snapshot: Text?, length: Duration) -> Text {
+  outcome("""
+    insert into hold (machine_id, placed_by, reason, snapshot, taken_from, taken_before)
+    values ({machine}, 'admin', 'audit', {snapshot}, now(), now() + {length})
+    """)
+}
+
+test "the database refuses a hold whose span is empty, or that has a name and an end" {
+  with_server(() => {
+    db1 = enroll(signed_in_admin(), "db1")
+    expect insert_hold(db1.id, none, 0s) != "saved"
+    expect insert_hold(db1.id, "full", 1us) != "saved"
+    expect insert_hold(db1.id, none, 1us) == "saved"
+  })
+}
