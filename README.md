@@ -66,8 +66,9 @@ curl -s $URL/machines/$ID/holds --oauth2-bearer $TOKEN --json '{"reason": "audit
 ```
 
 `covers` counts the snapshots on record that it covers. In a plan, each has the reason `held`, which is
-the id of the earliest placed hold that covers it. `rescued` has the names that the new hold took off the
-list to delete, newest first. **The agent may already have that list, so check that they're still there.**
+the id of the earliest placed hold that covers it. `rescued` has the names that the new hold took off
+the list to delete, newest first. **The agent may already have that list, so check that they're still
+there.**
 
 | Route | Who | |
 |-|-|-|
@@ -127,7 +128,8 @@ the same snapshots, policy and holds give the same plan.
   and only once the key has been looked up and found to be live.
 - Unless a request is the admin's, it only asks to list or change the holds that an agent placed. The
   admin's are only read for a plan, which isn't given their reasons, and for the mail about a loss.
-- Holds are only changed once their machine's lock has been asked for.
+- Holds are only changed once a machine has been locked. That the admin's request locks the same
+  machine is only tested.
 - A key is only made after its machine's other keys have been revoked, and a machine has been locked
   and found to be in use. That it's the same machine is only tested. Retiring one revokes its keys.
 - Replacing a key and retiring a machine revoke its keys before they ask for its row.
@@ -139,8 +141,9 @@ relay has taken it. That its job is never given up is only tested.
 
 **Where the proofs stop:** they know which functions are called, and with what, but not what a SQL
 statement does. So they take on trust that a machine's rows are the ones that its statements select,
-lock, add and delete, in the order that they were saved, and likewise an agent's holds. They also trust Stet's libraries for keys,
-sessions, jobs and mail, and its copy of the tz database.
+lock, add and delete, in the order that they were saved, and that those for an agent's holds leave out
+the admin's. They also trust Stet's libraries for keys, sessions, jobs and mail, and its copy of the
+tz database.
 
 ### Checked at run time
 The database refuses, whichever route or job sends it:
