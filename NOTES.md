@@ -1,7 +1,11 @@
 # Notes
 
 ## Open questions about the spec
-None.
+- **Should a hold's expiry change the plan with no report in between?** An expired hold is to be in no
+  plan, but SPEC.md and rule 4 say that asking twice gives the same list. Rule 4 wins for now, so the
+  plan lets go at the machine's next report, new policy, or placed or released hold. An agent that
+  reports before it asks, even `{}`, sees no difference. One that only asks frees nothing, and its
+  plan names a hold that's no longer listed. If the machine is retired first, its plan stays that way.
 
 ## Rules that must always hold
 1. The newest snapshot of each daily, weekly and monthly bucket that the policy keeps survives, and
@@ -21,6 +25,9 @@ None.
 9. While a hold stands, nothing that it covers, and no base that those depend on, is on the list to
    delete. A hold never puts a snapshot on that list.
 10. An agent can't release the admin's holds or read their reasons, or reach another machine's.
+11. Until its `expires_at`, a hold protects all that it covers, and their bases, unless someone
+    releases it.
+12. A hold without `expires_at` never ends by itself.
 
 ## Other rules
 - A bucket only counts if it has a snapshot. So "keep 7 daily" means the 7 most recent days that have
@@ -68,11 +75,20 @@ None.
 - A machine may have 100 holds by the admin and 100 by its agent. Releasing one makes room.
 - Holds use up no bucket, and don't change which snapshot a bucket keeps. Placing or releasing one
   applies at once.
-- A hold stands until it's released, even if it covers nothing, and its id is never reused.
+- A hold stands until it's released or expires, even if it covers nothing, and its id is never reused.
+- An `expires_at` has to be in the future when the hold is placed, and can't be changed. It's shown
+  when the hold is placed or listed. A plan and a mail, which only refer to a hold, leave it out.
+- From its `expires_at` on, a hold counts as released, even if the service was down then. It isn't
+  listed, doesn't count toward the 100, loses no snapshots and gets 404 if it's released. Nobody is
+  mailed. Only the plan waits, as the question above says, and a request that's refused or replayed
+  doesn't end that wait.
+- Expiry goes by the database's clock. A request that waits for its machine counts from when it gets
+  its turn.
 - The admin may release any hold. An agent lists and releases those that its machine's agent placed,
   under any key. Its plan does show the id of an admin's hold.
 - A retired machine's holds can be listed, but placing or releasing one gets 409 `retired`. A hold
-  that it doesn't have still gets 404.
+  that it doesn't have still gets 404. Its holds no longer expire, but one that had expired before it
+  was retired doesn't come back.
 - An agent may report a held snapshot deleted, under the usual rules. The admin then gets one mail for
   that report, which is tried again as one about silence is. A snapshot that several holds covered
   counts as lost for each of them.
