@@ -210,5 +210,13 @@ pub Migrations is db.Schema {
         create index hold_by_machine on hold (machine_id, id)
         """,
     ).block_rollback(),
+    db.step(
+      "add_hold_expiry",
+      """
+        alter table hold add column expires_at timestamptz,
+          add constraint expires_after_placing check (expires_at > placed_at)
+        """,
+    ),
+    db_rules.on_update("hold_is_final", "hold", "false").ignorable(),
   ]
 }

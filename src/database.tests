@@ -124,3 +124,19 @@ test "the database refuses a hold whose span is empty, or that has a name and an
     expect insert_hold(db1.id, none, 1us) == "saved"
   })
 }
+
+test "the database refuses a hold that expires as it's placed, or a change to its time" {
+  with_server(() => {
+    db1 = enroll(signed_in_admin(), "db1")
+    for length in [0s, 1us] {
+      result = outcome("""
+        insert into hold (machine_id, placed_by, reason, taken_from, placed_at, expires_at)
+        values ({db1.id}, 'admin', 'audit', now(), now(), now() + {length})
+        """)
+
+      expect (result == "saved") == (length > 0s)
+    }
+
+    expect outcome("update hold set expires_at = null") == broke("hold_is_final")
+  })
+}

@@ -32,12 +32,24 @@ pub fn add_routes(edit router: http.Router<Text>) {
   })
 }
 
-data NewHold is Json { reason: Name, snapshot: Name?, taken_from: Moment?, taken_before: Moment? }
+data NewHold is Json {
+  reason: Name,
+  snapshot: Name?,
+  taken_from: Moment?,
+  taken_before: Moment?,
+  expires_at: Moment?,
+}
   where (snapshot is none) != (taken_from is none), "must have either snapshot or taken_from",
     if taken_before is some(end) { taken_from is some(start) and start < end } else { true },
     "may only have a taken_before that's later than taken_from"
 
-data SavedHold is Row { hold: Hold, reason: Text, placed_by: Holder, placed_at: Moment }
+data SavedHold is Row {
+  hold: Hold,
+  reason: Text,
+  placed_by: Holder,
+  placed_at: Moment,
+  expires_at: Moment?,
+}
 
 data ShownHold is Json {
   id: Id<Holds>,
@@ -47,6 +59,7 @@ data ShownHold is Json {
   taken_before: Moment?,
   by: Holder,
   placed_at: Moment,
+  expires_at: Moment?,
   covers: Int,
 }
 
@@ -85,6 +98,11 @@ fn release_as_agent(agent: Agent, edit tx: Tx, hold: Id<Holds>) {
 
 // The machine is locked, so its holds' ids are in the order that they were placed.
 fn place(edit tx: Tx, machine: OneMachine, holder: Holder, new: NewHold) -> Placed {
+  now = row.required(tx.one<Moment>("select clock_timestamp()"))
+  if new.expires_at is some(end) and end <= now {
+    fail error.with_field(error.bad_request("must be in the future"), "expires_at")
+  }
+
   rows = machine.writable_holds(holder)
   count = row.required(tx.one<Int>("select count(*) from {rows} where placed_by = {holder}"))
   if count >= max_per_holder {
@@ -98,9 +116,10 @@ fn place(edit tx: Tx, machine: OneMachine, holder: Holder, new: NewHold) -> Plac
   policy = snapshots.read_policy(edit tx, machine)
   standing = snapshots.read_holds(edit tx, machine)
   saved = row.required(tx.execute_one<SavedHold>("""
-    insert into {rows} (machine_id, placed_by, reason, snapshot, taken_from, taken_before)
-    values ({machine.id}, {holder}, {new.reason}, {scope.snapshot}, {scope.taken_from},
-      {scope.taken_before})
+    insert into {rows}
+      (machine_id, placed_by, placed_at, expires_at, reason, snapshot, taken_from, taken_before)
+    values ({machine.id}, {holder}, {now}, {new.expires_at}, {new.reason}, {scope.snapshot},
+      {scope.taken_from}, {scope.taken_before})
     returning *
     """))
 
@@ -159,6 +178,7 @@ fn SavedHold.shown(self, known: History) -> ShownHold {
     taken_before: scope.taken_before,
     by: @placed_by,
     placed_at: @placed_at,
+    expires_at: @expires_at,
     covers: known.snapshots.count(taken => scope.covers(taken)),
   }
 }
