@@ -80,14 +80,18 @@ Snapshots is tables.Shared {
 
 pub type Holds {}
 
-Holds is tables.Shared {
+// A hold is hidden from the moment that it expires, even from a reply that's repeated.
+Holds is tables.OfParent {
+  Parent = Machines
   name = "hold"
+  parent_column = "machine_id"
   fixed = ["machine_id"]
+  shown_if = "(expires_at is null or expires_at > clock_timestamp())"
 }
 
 pub Holds is row_ids.Table {
   Key = Int
-  fn column() -> row_ids.Column { Holds.whole().ids_in("id") }
+  fn column() -> row_ids.Column { Holds.whole(Machines.whole()).ids_in("id") }
 }
 
 pub fn machines_for(_: Admin) -> sql.Writable<Machines, sql.Everyone> { Machines.rows() }
@@ -105,23 +109,31 @@ pub fn OneMachine.writable_snapshots(self) -> sql.Writable<Snapshots, sql.Everyo
   Snapshots.rows().restrict_to("machine_id = {@id}")
 }
 
-// An agent's plan depends on the admin's holds too, but it mustn't be shown their reasons.
+// An agent's plan depends on the admin's holds too, but it mustn't be shown their reasons. These
+// include the holds that have expired since the machine last changed, as expiry.stet explains.
 pub fn OneMachine.all_holds(self) -> sql.Rows<Holds> {
-  Holds.rows().where("machine_id = {@id}").read_only()
+  Holds.under(@row().as_parents(), hidden: :included).readable()
+}
+
+// These are both the admin's and the agent's. The caller has to have locked the machine.
+pub fn OneMachine.expired_holds(self) -> sql.Writable<Holds, sql.Children> {
+  Holds.under(@row().as_parents(), hidden: :included)
+    .writable()
+    .where("expires_at <= clock_timestamp()")
 }
 
 pub fn OneMachine.holds(self, caller: Holder) -> sql.Rows<Holds> {
   @holds_in_reach(caller).read_only()
 }
 
-pub fn OneMachine.writable_holds(self, caller: Holder) -> sql.Writable<Holds, sql.Everyone> {
+pub fn OneMachine.writable_holds(self, caller: Holder) -> sql.Writable<Holds, sql.Children> {
   @holds_in_reach(caller)
 }
 
-fn OneMachine.holds_in_reach(self, caller: Holder) -> sql.Writable<Holds, sql.Everyone> {
-  Holds.rows().restrict_to(match caller {
-    :admin => "machine_id = {@id}"
-    :agent => "machine_id = {@id} and placed_by = 'agent'"
+fn OneMachine.holds_in_reach(self, caller: Holder) -> sql.Writable<Holds, sql.Children> {
+  Holds.under(@row().as_parents()).writable().restrict_to(match caller {
+    :admin => "true"
+    :agent => "placed_by = 'agent'"
   })
 }
 

@@ -1,10 +1,11 @@
 // Holds that expire.
 import json
 import time
-import server/scenarios { TestClient, checkpoint }
+import server/scenarios { TestClient, checkpoint, day, kill, last_as_reply, move_clock, start }
 import ./policy { Policy }
 import ./scenes {
-  TestMachine, enroll, held_up_by, on_name, on_span, signed_in_admin, taken, two_days, with_server,
+  TestMachine, enroll, held_up_by, ids_and_counts, mails_settle_at, on_name, on_span,
+  signed_in_admin, taken, two_days, with_server,
 }
 
 with scenarios
@@ -88,5 +89,140 @@ test "an expiry has to be a date and time in the future" {
     }
 
     expect db1.holds(admin) == [] and db1.to_delete() == "c b a"
+  })
+}
+
+// Has the admin place a hold, and returns its id.
+fn hold(admin: TestClient, machine: TestMachine, body: Str) -> Int {
+  admin.post(machine.holds_path(), body).int_at("id")
+}
+
+fn listed_ids(admin: TestClient, machine: TestMachine) -> List<Int> {
+  machine.holds(admin).map(((id, _)) => id)
+}
+
+test "an expired hold is gone by the agent's next round, and nobody is mailed" {
+  with_machine((admin, db1) => {
+    since = checkpoint()
+    id = hold(admin, db1, lasting(5s, on_name("b")))
+    scenarios.wait(6s)
+    expect db1.report([]).status() == 204 and db1.to_delete() == "c b a"
+    expect db1.holds(admin) == [] and admin.delete("{db1.holds_path()}/{id}").status() == 404
+    expect mails_settle_at(since, 0)
+  })
+}
+
+test "what another hold keeps is still kept, and only that hold loses it" {
+  with_machine((admin, db1) => {
+    since = checkpoint()
+    span = on_span("2027-01-02T00:00:00Z", "2027-01-04T00:00:00Z")
+    placed = db1.agent.post("/holds", lasting(5s, span))
+    expect placed.json_at("rescued") == `["c","b","a"]`
+    endless = hold(admin, db1, with_expiry(on_name("c"), "null"))
+    expect db1.held_by("c") == placed.int_at("id")
+    scenarios.wait(6s)
+    _ = db1.report([taken("e", "2027-01-05T02:00:00Z")])
+    expect db1.to_delete() == "d b a" and db1.held_by("c") == endless
+    expect ids_and_counts(db1.agent.get("/holds")) == []
+
+    _ = hold(admin, db1, lasting(5s, on_name("b")))
+    scenarios.wait(6s)
+    expect db1.report([], ["b", "c"]).status() == 204
+    expect mails_settle_at(since, 1)
+    lines = last_as_reply(since.outgoing_calls("MAIL")).body.lines()
+    expect lines.filter(line => line.starts_with("Hold "))
+      == ["Hold {endless} lost 1 snapshot. Its reason: audit"]
+    expect db1.to_delete() == "d a"
+  })
+}
+
+test "a hold expires while the service is down, and the others don't" {
+  with_machine((admin, db1) => {
+    endless = hold(admin, db1, on_name("c"))
+    _ = db1.report([taken("e", "2027-01-05T02:00:00Z")], ["b", "c"])
+    _ = hold(admin, db1, lasting(5s, on_name("d")))
+    later = hold(admin, db1, lasting(1h, on_name("a")))
+    kill()
+    scenarios.wait(10s)
+    start([])
+    expect db1.report([]).status() == 204
+    expect db1.to_delete() == "d" and db1.held_by("a") == later
+    expect listed_ids(admin, db1) == [endless, later]
+
+    move_clock(day * 3_650)
+    expect db1.report([]).status() == 204
+    expect db1.to_delete() == "d a" and listed_ids(signed_in_admin(), db1) == [endless]
+  })
+}
+
+type Change = report | new_policy | placing | releasing
+
+test "a hold ends at its time, but the list only changes with the machine's next change" {
+  change = each(Change.all)
+  with_machine((admin, db1) => {
+    (path, db2) = (db1.holds_path(), enroll(admin, "db2"))
+    spare = hold(admin, db1, on_name("d"))
+    id = db1.agent.post("/holds", lasting(5s, on_name("b"))).int_at("id")
+    keyed = db1.agent.with_header("idempotency-key", "the-last-report")
+    _ = keyed.post("/reports", `{}`)
+    before = db1.plan()
+    scenarios.wait(6s)
+    expect listed_ids(admin, db1) == [spare] and ids_and_counts(db1.agent.get("/holds")) == []
+
+    // None of these may change the list.
+    expect admin.delete("{path}/{id}").status() == 404
+    expect db1.agent.delete("/holds/{id}").status() == 404
+    expect admin.post(path, on_name("unknown")).status() == 409
+    expect db1.report([], ["a"]).status() == 409
+    expect keyed.post("/reports", `{}`).status() == 204
+    expect db2.report([]).status() == 204
+    kill()
+    start([])
+    expect db1.plan() == before and db1.to_delete() == "c"
+    expect admin.get("/machines/{db1.id}/plan").body == db1.agent.get("/plan").body
+
+    same_policy = json.encode(Policy { ..two_days(), daily: 1 })
+    _ = match change {
+      :report => db1.report([])
+      :new_policy => admin.put("/machines/{db1.id}/policy", same_policy)
+      :placing => admin.post(path, on_name("d"))
+      :releasing => admin.delete("{path}/{spare}")
+    }
+
+    expect db1.to_delete() == "c b a"
+  })
+}
+
+test "a hold that follows an expired one rescues what that had covered" {
+  with_machine((admin, db1) => {
+    _ = hold(admin, db1, lasting(5s, on_name("b")))
+    scenarios.wait(6s)
+    placed = admin.post(db1.holds_path(), on_name("b"))
+    expect placed.json_at("rescued") == `["b","a"]` and db1.held_by("b") == placed.int_at("id")
+  })
+}
+
+test "expired holds don't count toward the 100" {
+  set_time_limit(120s)
+  reports_first = each(true, false)
+  with_machine((admin, db1) => {
+    body = lasting(30s, on_name("b"))
+    for _ in 0..100 { expect db1.agent.post("/holds", body).status() == 201 }
+    expect db1.agent.post("/holds", body).text_at("code") == "too_many_holds"
+    move_clock(30s)
+    if reports_first { expect db1.report([]).status() == 204 }
+    id = db1.agent.post("/holds", on_name("c")).int_at("id")
+    expect ids_and_counts(db1.agent.get("/holds")) == [(id, 1)] and db1.holds(admin) == [(id, 1)]
+  })
+}
+
+test "a hold that's sent again with its key isn't said to stand once it has expired" {
+  with_machine((admin, db1) => {
+    agent = db1.agent.with_header("idempotency-key", "before-the-restore")
+    body = lasting(5s, on_name("b"))
+    first = agent.post("/holds", body)
+    expect first.status() == 201 and agent.post("/holds", body).body == first.body
+    scenarios.wait(6s)
+    expect agent.post("/holds", body).status() == 409 and db1.holds(admin) == []
   })
 }

@@ -11,6 +11,7 @@ import server/verbs { Verbs }
 import ./access { Admin, Agent, Holder, Holds, Machines, OneMachine }
 import ./alerts { HoldLoss, Loss }
 import ./coverage { Hold, Scope }
+import ./expiry
 import ./history { History, Snapshot }
 import ./machines
 import ./names { Name }
@@ -103,6 +104,7 @@ fn place(edit tx: Tx, machine: OneMachine, holder: Holder, new: NewHold) -> Plac
     fail error.with_field(error.bad_request("must be in the future"), "expires_at")
   }
 
+  expiry.drop_expired_holds(edit tx, machine)
   rows = machine.writable_holds(holder)
   count = row.required(tx.one<Int>("select count(*) from {rows} where placed_by = {holder}"))
   if count >= max_per_holder {
@@ -116,9 +118,9 @@ fn place(edit tx: Tx, machine: OneMachine, holder: Holder, new: NewHold) -> Plac
   policy = snapshots.read_policy(edit tx, machine)
   standing = snapshots.read_holds(edit tx, machine)
   saved = row.required(tx.execute_one<SavedHold>("""
-    insert into {rows}
-      (machine_id, placed_by, placed_at, expires_at, reason, snapshot, taken_from, taken_before)
-    values ({machine.id}, {holder}, {now}, {new.expires_at}, {new.reason}, {scope.snapshot},
+    insert into {rows.under_parent(machine.id)}
+      (placed_by, placed_at, expires_at, reason, snapshot, taken_from, taken_before)
+    values ({holder}, {now}, {new.expires_at}, {new.reason}, {scope.snapshot},
       {scope.taken_from}, {scope.taken_before})
     returning *
     """))
@@ -141,6 +143,7 @@ fn list(machine: OneMachine, holder: Holder) -> Listed {
 
 fn release(edit tx: Tx, machine: OneMachine, holder: Holder, hold: Id<Holds>) {
   tx.must_change("delete from {machine.writable_holds(holder)} where id = {hold}")
+  expiry.drop_expired_holds(edit tx, machine)
 }
 
 // Returns none if the hold names a snapshot that isn't on record.

@@ -9,6 +9,7 @@ import server/owned
 import server/row_ids { Id }
 import server/verbs { Verbs }
 import ./access { Admin, Machines }
+import ./expiry
 import ./names { Name }
 import ./policy { Policy }
 import ./silence
@@ -60,6 +61,7 @@ fn set_policy(admin: Admin, edit tx: Tx, id: Id<Machines>, wanted: Policy) -> Ma
   changed = Machine { ..copy machine, policy: wanted }
   tx.save(access.machines_for(admin), machine, changed)
   silence.note_new_policy(edit tx, access.any_machine(admin, id))
+  expiry.drop_expired_holds(edit tx, access.any_machine(admin, id))
   changed
 }
 

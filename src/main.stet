@@ -29,7 +29,11 @@ claim never uses tables.Shared.rows except [
   OneMachine.row,
   OneMachine.snapshots,
   OneMachine.writable_snapshots,
+]
+
+claim never uses tables.OfParent.under except [
   OneMachine.all_holds,
+  OneMachine.expired_holds,
   OneMachine.holds_in_reach,
 ]
 
@@ -38,6 +42,8 @@ claim never uses tables.Shared.whole except [
   access.Machines.column,
   access.Holds.column,
 ]
+
+claim never uses tables.OfParent.whole except [access.Holds.column]
 
 // Unless a request is the admin's, it only reaches the machine that its key belongs to. Both of
 // these calls fail if the key has been revoked.

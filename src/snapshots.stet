@@ -7,6 +7,7 @@ import server/row_ids { Id }
 import server/verbs { Verbs }
 import ./access { Admin, Agent, Machines, OneMachine }
 import ./coverage { Hold }
+import ./expiry
 import ./history { History, Snapshot }
 import ./holds
 import ./names { Name }
@@ -58,6 +59,7 @@ fn save_report(agent: Agent, edit tx: Tx, report: Report) {
   }
 
   machine = access.lock_own_machine(edit tx, agent)
+  expiry.drop_expired_holds(edit tx, machine)
   known = read_history(edit tx, machine)
   added = report.check(known, Clock.now()) catch refusal { fail explain(refusal) }
   save_changes(edit tx, machine, added, report.deleted)
