@@ -89,6 +89,8 @@
 - A retired machine's holds can be listed, but placing or releasing one gets 409 `retired`. A hold
   that it doesn't have still gets 404. Its holds no longer expire, but one that had expired before it
   was retired doesn't come back.
+- A hold that's sent again with its `Idempotency-Key` after its `expires_at` gets 409, even if its
+  machine was retired in time to keep it.
 - An agent may report a held snapshot deleted, under the usual rules. The admin then gets one mail for
   that report, which is tried again as one about silence is. A snapshot that several holds covered
   counts as lost for each of them.

@@ -80,7 +80,8 @@ Snapshots is tables.Shared {
 
 pub type Holds {}
 
-// A hold is hidden from the moment that it expires, even from a reply that's repeated.
+// `shown_if` keeps a reply from being repeated once its hold has expired. It can't read the
+// machine's row, so the functions below include what it hides, and choose for themselves.
 Holds is tables.OfParent {
   Parent = Machines
   name = "hold"
@@ -115,7 +116,7 @@ pub fn OneMachine.all_holds(self) -> sql.Rows<Holds> {
   Holds.under(@row().as_parents(), hidden: :included).readable()
 }
 
-// These are both the admin's and the agent's. The caller has to have locked the machine.
+// These are both the admin's and the agent's. The machine has to be locked, and in use.
 pub fn OneMachine.expired_holds(self) -> sql.Writable<Holds, sql.Children> {
   Holds.under(@row().as_parents(), hidden: :included)
     .writable()
@@ -130,11 +131,17 @@ pub fn OneMachine.writable_holds(self, caller: Holder) -> sql.Writable<Holds, sq
   @holds_in_reach(caller)
 }
 
+// These are the holds that stand. Time stops for them when their machine is retired.
 fn OneMachine.holds_in_reach(self, caller: Holder) -> sql.Writable<Holds, sql.Children> {
-  Holds.under(@row().as_parents()).writable().restrict_to(match caller {
-    :admin => "true"
-    :agent => "placed_by = 'agent'"
-  })
+  standing = Holds.under(@row().as_parents(), hidden: :included).writable().where("""
+    (expires_at is null
+      or expires_at > coalesce((select retired_at from {@row()}), clock_timestamp()))
+    """)
+
+  match caller {
+    :admin => standing
+    :agent => standing.restrict_to("placed_by = 'agent'")
+  }
 }
 
 pub fn alert_times() -> jobs_sql.Times<Machines, tables.Nobody> {

@@ -1,6 +1,6 @@
 // Takes expired holds out of a machine's plan.
 //
-// A hold ends at its `expires_at`, when access.stet starts to hide it. But asking twice has to give
+// A hold ends at its `expires_at`, when access.stet stops showing it. But asking twice has to give
 // the same list, so no timer may change a plan. The hold's row stays, and plans go by it, until a
 // request that may change the list anyway: a report, a new policy, or one that places or releases a
 // hold. A request that's refused is rolled back, and so leaves the plan as it was.

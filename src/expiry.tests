@@ -1,5 +1,6 @@
 // Holds that expire.
 import json
+import tasks
 import time
 import server/scenarios { TestClient, checkpoint, day, kill, last_as_reply, move_clock, start }
 import ./policy { Policy }
@@ -224,5 +225,65 @@ test "a hold that's sent again with its key isn't said to stand once it has expi
     expect first.status() == 201 and agent.post("/holds", body).body == first.body
     scenarios.wait(6s)
     expect agent.post("/holds", body).status() == 409 and db1.holds(admin) == []
+  })
+}
+
+test "a retired machine's holds no longer expire, and those that had don't come back" {
+  with_machine((admin, db1) => {
+    path = db1.holds_path()
+    standing = [on_name("d"), lasting(1h, on_name("a")), lasting(10s, on_name("b"))].map(
+      body => hold(admin, db1, body)
+    )
+    db2 = enroll(admin, "db2")
+    _ = hold(admin, db2, lasting(10s, on_span("2027-01-01T00:00:00Z")))
+    expired = hold(admin, db1, lasting(2s, on_name("c")))
+    scenarios.wait(5s)
+    before = admin.get("/machines/{db1.id}/plan").body
+    for _ in 0..2 {
+      expect admin.post("/machines/{db1.id}/retire", "").status() == 204
+      scenarios.wait(6s)
+      expect listed_ids(admin, db1) == standing and db2.holds(admin) == []
+      expect admin.delete("{path}/{standing[2]}").text_at("code") == "retired"
+      expect admin.delete("{path}/{expired}").status() == 404
+      expect admin.get("/machines/{db1.id}/plan").body == before
+    }
+  })
+}
+
+test "a hold that expires while its machine's retirement waits doesn't come back" {
+  with_machine((admin, db1) => {
+    _ = hold(admin, db1, lasting(1s, on_name("b")))
+    later = hold(admin, db1, lasting(1m, on_name("c")))
+    (retired, meanwhile) = held_up_by(
+      :machines,
+      () => tasks.all(
+        () => admin.post("/machines/{db1.id}/retire", ""),
+        () => {
+          scenarios.wait(1_500ms)
+          listed_ids(admin, db1)
+        },
+      ),
+    )
+
+    move_clock(1h)
+    expect retired.status() == 204 and meanwhile == [later] and listed_ids(admin, db1) == [later]
+  })
+}
+
+test "a hold that's placed just ahead of its machine's retirement no longer expires" {
+  with_machine((admin, db1) => {
+    (placed, _) = held_up_by(
+      :machines,
+      () => tasks.all(
+        () => admin.post(db1.holds_path(), lasting(1m, on_name("b"))),
+        () => {
+          scenarios.wait(500ms)
+          admin.post("/machines/{db1.id}/retire", "")
+        },
+      ),
+    )
+
+    move_clock(1h)
+    expect listed_ids(admin, db1) == [placed.int_at("id")]
   })
 }

@@ -74,8 +74,13 @@ fn retire(admin: Admin, edit tx: Tx, id: Id<Machines>) {
   }
 
   revoke_keys(edit tx, admin, id)
+
+  // Its holds stop expiring at `retired_at`. If that were from before a wait for the lock, one that
+  // expired during the wait would come back.
+  _ = error.found(tx.find_for_update<Machine>(access.machines_for(admin), id))
   tx.must_change("""
-    update {access.machines_for(admin)} set retired_at = coalesce(retired_at, now()), alert_at = null
+    update {access.machines_for(admin)}
+    set retired_at = coalesce(retired_at, clock_timestamp()), alert_at = null
     where id = {id}
     """)
 }
