@@ -3,6 +3,7 @@ import json
 import tasks
 import time
 import server/scenarios { TestClient, checkpoint, day, kill, last_as_reply, move_clock, start }
+import server/test_db
 import ./policy { Policy }
 import ./scenes {
   TestMachine, enroll, held_up_by, ids_and_counts, mails_settle_at, on_name, on_span,
@@ -286,4 +287,217 @@ test "a hold that's placed just ahead of its machine's retirement no longer expi
     move_clock(1h)
     expect listed_ids(admin, db1) == [placed.int_at("id")]
   })
+}
+
+// ## Near the time
+
+// Adds a hold that has this long left, and returns whether it's listed, or else whether a change to
+// its machine leaves it in the plan.
+fn is_found(edit tx: Tx, machine: OneMachine, left: Duration, is_plan: Bool) -> Bool {
+  tx.execute("delete from hold")
+  tx.execute("""
+    insert into hold (machine_id, placed_by, reason, taken_from, placed_at, expires_at)
+    values ({machine.id}, 'admin', 'audit', now(), now() - {1m}, clock_timestamp() + {left})
+    """)
+
+  if not is_plan {
+    return tx.one<Int>("select id from {machine.holds(:admin)}") is not none
+  }
+
+  drop_expired_holds(edit tx, machine)
+  tx.one<Int>("select id from {machine.all_holds()}") is not none
+}
+
+test "a hold stands until the very microsecond that it expires" {
+  is_plan = each(true, false)
+  with_machine((_, db1) => {
+    machine = access.machine_for_job("{db1.id}")
+    with db.Pool = db.new_pool(), db.Db = test_db.of_scene() {
+      // The first call prepares the statements. After that they're sent together, at one instant.
+      found =
+        db.transaction(tx => [1m, 1us, 0us].map(left => is_found(edit tx, machine, left, is_plan)))
+      expect found == [true, true, false]
+    }
+  })
+}
+
+test "requests that wait for their machine while a hold expires all find it gone" {
+  with_machine((admin, db1) => {
+    since = checkpoint()
+    id = hold(admin, db1, lasting(1s, on_span("2027-01-02T00:00:00Z")))
+    (deleted, released, placed) = held_up_by(
+      :machines,
+      () => tasks.all(
+        () => db1.report([], ["c"]),
+        () => admin.delete("{db1.holds_path()}/{id}"),
+        () => db1.agent.post("/holds", on_name("a")),
+      ),
+    )
+
+    expect deleted.status() == 204 and released.status() == 404
+    expect placed.json_at("rescued") == `["a"]`
+    expect db1.to_delete() == "b" and mails_settle_at(since, 0)
+  })
+}
+
+test "a hold is extended without a gap, whatever the agent asks meanwhile" {
+  set_time_limit(120s)
+  with_machine((admin, db1) => {
+    _ = hold(admin, db1, lasting(2s, on_name("b")))
+    longer = lasting(1h, on_name("b"))
+    (placed, lists) = simulate(
+      only: [],
+      () => tasks.all(
+        () => admin.post(db1.holds_path(), longer),
+        () => List.filled_by(4, _ => {
+          _ = db1.report([])
+          scenarios.wait(1s)
+          db1.to_delete()
+        }),
+      ),
+    )
+
+    expect lists.all(list => list == "c") and listed_ids(admin, db1) == [placed.int_at("id")]
+  })
+}
+
+// ## A plain model
+
+type Target = a | b | c
+type Minutes = u8 where it <= 2
+
+type Action =
+  | place(Target, by_agent: Bool, lasts: Minutes?)
+  | release(u8)
+  | report
+  | lose_c
+  | wait(Minutes)
+  | retire
+
+type Actions = List<Action> where it.size <= 12
+
+data ModelHold { id: Int, target: Target, minutes_left: Int?, is_released: Bool = false }
+
+data Model {
+  holds: List<ModelHold> = [],
+  planned: List<Target> = [],  // What was held at the last request that may change the list.
+  is_retired: Bool = false,
+  mails: Int = 0,
+}
+
+fn ModelHold.stands(self) -> Bool {
+  not @is_released and if @minutes_left is some(left) { left >= 0 } else { true }
+}
+
+fn Model.standing(self) -> List<ModelHold> { @holds.filter(each => each.stands()) }
+
+fn Model.plan_again(edit self) { @planned = @standing().map(each => each.target) }
+
+fn Model.to_delete(self) -> List<Text> {
+  [Target.c, Target.b, Target.a]
+    .filter(target => not @planned.has(target) and not (target == :a and @planned.has(:b)))
+    .map(target => "{target}")
+}
+
+fn take_step(action: Action, admin: TestClient, db1: TestMachine, edit model: Model) {
+  match action {
+    :place(target, by_agent, lasts) => {
+      // The extra half minute keeps its time clear of the seconds that the steps take.
+      var body = on_name("{target}")
+      if lasts is some(minutes) { body = lasting(1m * Int(minutes) + 30s, body) }
+      reply = if by_agent {
+        db1.agent.post("/holds", body)
+      } else {
+        admin.post(db1.holds_path(), body)
+      }
+
+      if model.is_retired {
+        expect reply.status() == if by_agent { 401 } else { 409 }
+        return
+      }
+
+      model.holds.push(ModelHold {
+        id: reply.int_at("id"),
+        target,
+        minutes_left: lasts.map(n => Int(n)),
+      })
+
+      model.plan_again()
+    }
+    :release(choice) => {
+      if model.holds.is_empty() { return }
+      at = Int(choice) % model.holds.size
+      status = admin.delete("{db1.holds_path()}/{model.holds[at].id}").status()
+      expect status
+        == if not model.holds[at].stands() { 404 } else if model.is_retired { 409 } else { 204 }
+      if status != 204 { return }
+      model.holds[at].is_released = true
+      model.plan_again()
+    }
+    :report => {
+      expect db1.report([]).status() == if model.is_retired { 401 } else { 204 }
+      if not model.is_retired { model.plan_again() }
+    }
+    :lose_c => {
+      if model.is_retired { return }
+      expect db1.report([], ["c"]).status() == 204
+      expect db1.report([taken("c", "2027-01-03T02:00:00Z")]).status() == 204
+      if model.standing().any(each => each.target == :c) { model.mails += 1 }
+      model.plan_again()
+    }
+    :wait(minutes) => {
+      move_clock(1m * Int(minutes))
+      if model.is_retired { return }
+      for edit each in model.holds {
+        each.minutes_left = each.minutes_left.map(left => left - minutes)
+      }
+    }
+    :retire => {
+      expect admin.post("/machines/{db1.id}/retire", "").status() == 204
+      model.is_retired = true
+    }
+  }
+}
+
+fn compare_with_model(actions: [Action]) {
+  with_machine((admin, db1) => {
+    since = checkpoint()
+    var model = Model {}
+    for action in actions {
+      take_step(action, admin, db1, edit model)
+      expect listed_ids(admin, db1) == model.standing().map(each => each.id)
+      expect admin.get("/machines/{db1.id}/plan").json_at("delete")
+        == json.encode(model.to_delete())
+    }
+
+    expect mails_settle_at(since, model.mails)
+  })
+}
+
+test "holds agree with the model" (actions: Actions) {
+  set_time_limit(5m)
+  compare_with_model(actions)
+}
+
+test "holds agree with the model through every kind of step" {
+  compare_with_model([
+    :place(:b, true, 0),
+    :place(:c, false, 1),
+    :place(:a, false, none),
+    :wait(1),
+    :release(0),
+    :lose_c,
+    :wait(1),
+    :lose_c,
+    :place(:b, false, 2),
+    :place(:c, true, 0),
+    :release(2),
+    :report,
+    :wait(2),
+    :retire,
+    :wait(2),
+    :release(3),
+    :release(4),
+    :place(:c, false, 1),
+  ])
 }

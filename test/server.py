@@ -174,6 +174,20 @@ def test_holds_on_a_full_machine(admin):
     assert mails.empty()
 
 
+def test_a_hold_expires(admin):
+    key = enroll(admin, "restoring", daily=1, weekly=0, monthly=0)
+    call("POST", "/reports", key, {"snapshots": [snapshot(name, n) for n, name in enumerate("abc")]})
+    soon = datetime.now(timezone.utc) + timedelta(seconds=3)
+    call("POST", "/holds", key, {"reason": "restore", "snapshot": "a", "expires_at": soon.isoformat()})
+    later = call("POST", "/holds", key, {"reason": "audit", "snapshot": "b", "expires_at": "2999-01-01T00:00:00Z"})
+    before = call("GET", "/plan", key)
+    time.sleep(3)
+    assert [hold["id"] for hold in call("GET", "/holds", key, copy=1)["holds"]] == [later["id"]]
+    assert call("GET", "/plan", key, copy=1) == before and before["delete"] == []
+    call("POST", "/reports", key, {}, copy=1)
+    assert call("GET", "/plan", key)["delete"] == ["a"]
+
+
 def test_many_agents_at_once(admin):
     def back_up_nightly(key):
         """Takes a full snapshot each Monday, and an incremental on the other nights."""
@@ -239,6 +253,7 @@ def main():
         for test in [
             test_two_copies_send_one_mail,
             test_a_new_machine_brings_its_backlog,
+            test_a_hold_expires,
             test_many_agents_at_once,
             test_a_busy_agent_is_shut_out,
             test_a_full_machine,
