@@ -99,6 +99,10 @@ fn release_as_agent(agent: Agent, edit tx: Tx, hold: Id<Holds>) {
 
 // The machine is locked, so its holds' ids are in the order that they were placed.
 fn place(edit tx: Tx, machine: OneMachine, holder: Holder, new: NewHold) -> Placed {
+  claim if succeeds and new.expires_at is some(end) {
+    any Tx.one<Moment>(_, _) returned found { found is some(now) and now < end }
+  }
+
   now = row.required(tx.one<Moment>("select clock_timestamp()"))
   if new.expires_at is some(end) and end <= now {
     fail error.with_field(error.bad_request("must be in the future"), "expires_at")

@@ -17,6 +17,7 @@ import ./access { OneMachine }
 import ./admin
 import ./alerts { Mailer }
 import ./database
+import ./expiry
 import ./holds
 import ./machines
 import ./agent_keys
@@ -71,7 +72,7 @@ claim never uses OneMachine.writable_snapshots except [snapshots.save_changes]
 claim never uses snapshots.save_changes except [snapshots.save_report]
 
 // Only the admin's requests reach the holds that the admin placed. Otherwise those are only read
-// for a plan, which leaves out their reasons, and for a mail to the admin.
+// for a plan, which leaves out their reasons, and for a mail to the admin, or dropped once expired.
 claim before OneMachine.holds_in_reach(machine, caller) inside http.run_route {
   may_reach(machine) and (caller is :agent or access.any_machine called)
 }
@@ -80,13 +81,26 @@ claim before OneMachine.all_holds(machine) inside http.run_route { may_reach(mac
 claim never uses OneMachine.all_holds except [snapshots.read_holds, holds.note_deletions]
 
 // A machine's holds only change once it's locked, and has been found to be in use or to have a key.
-claim before OneMachine.writable_holds(machine, _) inside db.change {
+spec fn is_locked(machine: OneMachine) -> Bool {
   (any access.lock_own_machine(_, _) returned own { own.id == machine.id })
     or any machines.lock_active(_, _, id) returned _ { id == machine.id }
 }
 
+claim before OneMachine.writable_holds(machine, _) inside db.change { is_locked(machine) }
+claim before OneMachine.expired_holds(machine) inside db.change { is_locked(machine) }
+
 claim never uses OneMachine.holds_in_reach except [OneMachine.holds, OneMachine.writable_holds]
 claim never uses OneMachine.writable_holds except [holds.place, holds.release]
+
+// Asking twice gives the same list, so only these may take an expired hold out of a plan.
+claim never uses OneMachine.expired_holds except [expiry.drop_expired_holds]
+
+claim never uses expiry.drop_expired_holds except [
+  snapshots.save_report,
+  machines.set_policy,
+  holds.place,
+  holds.release,
+]
 
 // A key is only made for a machine that's locked and in use, once its other keys have been revoked.
 claim before api_keys_sql.add(_, _, _, _, _, rights, _, _, _) inside idempotency_sql.write {

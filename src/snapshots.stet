@@ -58,6 +58,11 @@ fn save_report(agent: Agent, edit tx: Tx, report: Report) {
     deleted == report.deleted and any read_history(_, _) returned on_record { on_record == known }
   }
 
+  // A hold that has expired loses nothing, and isn't in the next plan.
+  claim before holds.note_deletions(_, machine, _, _) {
+    any expiry.drop_expired_holds(_, cleared) returned _ { cleared.id == machine.id }
+  }
+
   machine = access.lock_own_machine(edit tx, agent)
   expiry.drop_expired_holds(edit tx, machine)
   known = read_history(edit tx, machine)
