@@ -9,7 +9,8 @@ snapshot that was held.
 Build it with `stet release`, which writes it to out/, and start out/main with these settings. It
 creates its own tables, and several copies can share a database. A build from before holds would
 list held snapshots for deletion. It won't start once this one has, but **stop any that's still running
-before you place a hold.**
+before you place a hold.** A build from before `expires_at` refuses that field, and treats every hold
+as if it had none.
 
 | Setting | |
 |-|-|
@@ -70,11 +71,16 @@ the id of the earliest placed hold that covers it. `rescued` has the names that 
 the list to delete, newest first. **The agent may already have that list, so check that they're still
 there.**
 
+Give a hold an `expires_at`, such as `"2027-01-21T00:00:00Z"`, and it's released at that time, with no
+mail. To extend it, place another before then. Since asking twice gives the same list, **the plan only
+lets go of an expired hold at the machine's next report,** new policy, or placed or released hold. So
+an agent should begin each round with a report, even `{}`.
+
 | Route | Who | |
 |-|-|-|
 | `POST /reports` | Agent | Takes `snapshots` and `deleted`, or `{}` to show that it's alive. It's safe to send again until the next report. After that it needs its first `Idempotency-Key` header, which lasts a day. A refusal has a `code`, and the `field` at fault |
 | `GET /plan` | Agent | What to delete, and why the rest is kept |
-| `POST /holds` | Agent | Takes a `reason`, and either `snapshot` or `taken_from`, with an optional `taken_before`. May get 409 `unknown_snapshot` or `too_many_holds`. Sent again, it places another hold, unless it has its first `Idempotency-Key`. It then gets its first answer, or 409 if that was over 1 MiB or the hold has been released |
+| `POST /holds` | Agent | Takes a `reason`, and either `snapshot` or `taken_from`, with an optional `taken_before`. Either kind may have an `expires_at` in the future. May get 409 `unknown_snapshot` or `too_many_holds`. Sent again, it places another hold, unless it has its first `Idempotency-Key`. It then gets its first answer, or 409 if that was over 1 MiB or the hold has been released or has expired |
 | `GET /holds`, `DELETE /holds/:hold` | Agent | Lists the holds that its machine's agent placed, earliest first, or releases one |
 | `POST /login`, `/logout`, `/password` | Admin | The last takes `password` and `new_password` |
 | `POST /machines`, `GET /machines`, `GET /machines/:id` | Admin | The list has 100 to a page. Pass its `next` as `?after=` |
@@ -82,7 +88,7 @@ there.**
 | `GET /machines/:id/plan` | Admin | What the agent would be told |
 | `POST /machines/:id/holds`, `GET /machines/:id/holds`, `DELETE /machines/:id/holds/:hold` | Admin | As for the agent, but these reach all of the machine's holds |
 | `POST /machines/:id/key` | Admin | Makes a key, and revokes the last. Ten minutes after a login, it needs `password` |
-| `POST /machines/:id/retire` | Admin | Revokes the key and stops watching for silence, for good |
+| `POST /machines/:id/retire` | Admin | Revokes the key, stops watching for silence and stops its holds from expiring, for good |
 
 NOTES.md has the finer rules.
 
@@ -93,7 +99,7 @@ NOTES.md has the finer rules.
   the machine's latest snapshot. The buckets that it keeps are those with the most recent snapshots,
   which are the latest by date unless clocks went back past midnight.
 - Nor is any snapshot that a hold covers, and its `held` is the first of the holds that cover it.
-  Placing a hold never puts a snapshot on that list, and holds don't change what a bucket keeps.
+  One more hold never puts a snapshot on that list, and holds don't change what a bucket keeps.
 - No base of a surviving incremental is on that list, directly or through a chain. Wherever in the
   list an agent stops, nothing that's left has lost its base.
 - Each snapshot is on exactly one of the two lists, and both have the newest first. Each one that's
@@ -109,6 +115,10 @@ the same snapshots, policy and holds give the same plan.
   span covers just those taken at or after its start and before its end.
 - What it rescues is the list to delete without it, less the list with it, in that order. That the
   answer has those names, and the right count in `covers`, is only tested.
+- If it has an `expires_at`, it's only placed if that's later than the time that the database gave.
+- Only a report, a new policy, and placing or releasing a hold ask to drop expired holds from the plan.
+  A report always does, before it works out what the holds lost. Which holds count as expired is only
+  tested.
 
 **Of a report,** for any record that earlier reports have made:
 - If it's accepted, every incremental still has its base, and the record reads back as a history. Of
@@ -128,6 +138,7 @@ the same snapshots, policy and holds give the same plan.
   and only once the key has been looked up and found to be live.
 - Unless a request is the admin's, it only asks to list or change the holds that an agent placed. The
   admin's are only read for a plan, which isn't given their reasons, and for the mail about a loss.
+  The exception is the statement that drops expired holds, whoever placed them.
 - Holds are only changed once a machine has been locked. That the admin's request locks the same
   machine is only tested.
 - A key is only made after its machine's other keys have been revoked, and a machine has been locked
@@ -152,7 +163,8 @@ The database refuses, whichever route or job sends it:
 - A machine in use that isn't watched, unless its deadline has passed, or that's watched for any
   other time. A watch can't end before it's due.
 - A report or a new policy for a retired machine, and bringing one back.
-- A hold whose span is empty, or that has both a name and an end.
+- A hold whose span is empty, that has both a name and an end, or that expires no later than it's
+  placed, and any change to a hold.
 
 Each time that snapshots are read, the server checks that their names are unique and that no base is
 newer than what builds on it.
@@ -162,6 +174,9 @@ newer than what builds on it.
 - Time zones' offsets.
 - Which requests for a hold are refused, the limit of 100, that a retired machine's holds don't
   change, and that a hold doesn't end a silence.
+- That a hold stands until its `expires_at` and no longer, and that one without it never ends by
+  itself. That the list stays the same across that time until the machine's next change, and that a
+  retired machine's holds no longer expire.
 - That writes for a machine don't deadlock, that a busy agent can be shut out, and that a large
   report stays quick whatever else is in the database.
 - Signing in, that a revoked key is refused, and that no reply tells an outsider what an agent has
@@ -169,6 +184,6 @@ newer than what builds on it.
 - That the watcher runs that step, and nothing else ends the watch of a machine in use. That each
   silence is mailed just once, and that a mail is retried after an outage or a refusal.
 
-The tests include plain models of the plan and of keys and silence, races, crashes and outages, a
-scene that's played with and without a secret, and two real copies of the server with 64 agents at
-once and a machine at its limits of snapshots and holds.
+The tests include plain models of the plan, of keys and silence and of expiry, races, crashes and
+outages, a scene that's played with and without a secret, and two real copies of the server with 64
+agents at once and a machine at its limits of snapshots and holds.
