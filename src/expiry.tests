@@ -340,6 +340,28 @@ test "requests that wait for their machine while a hold expires all find it gone
   })
 }
 
+test "a hold that expires while its answer is worked out is still answered" {
+  with_machine((admin, db1) => {
+    body = lasting(1s, on_name("b"))
+    with db.Pool = db.new_pool(), db.Db = test_db.of_scene() {
+      (_, placed) = tasks.all(
+        () => db.transaction_no_retry(tx => {
+          tx.execute("lock table snapshot")
+          scenarios.wait(2s)
+        }),
+        () => {
+          scenarios.wait(100ms)
+          db1.agent.post("/holds", body)
+        },
+      )
+
+      expect placed.status() == 201 and db1.holds(admin) == []
+    }
+
+    expect db1.report([]).status() == 204 and db1.to_delete() == "c b a"
+  })
+}
+
 test "a hold is extended without a gap, whatever the agent asks meanwhile" {
   set_time_limit(120s)
   with_machine((admin, db1) => {
