@@ -94,11 +94,16 @@ NOTES.md has the finer rules.
 
 ## What's proved, and what's tested
 ### Proved
+The proofs cover what the code decides and what it asks the database for, but not what a SQL statement
+does. So **it's only tested that the right rows are read, locked, saved and deleted,** and that they're
+read in the order that they were saved. The proofs also trust Stet's libraries for keys, sessions, jobs
+and mail, and its copy of the tz database.
+
 **Of a plan,** for any snapshots, policy and holds:
 - The newest snapshot of each bucket that the policy keeps isn't on the list to delete, and nor is
   the machine's latest snapshot. The buckets that it keeps are those with the most recent snapshots,
   which are the latest by date unless clocks went back past midnight.
-- Nor is any snapshot that a hold covers, and its `held` is the first of the holds that cover it.
+- No snapshot that a hold covers is on that list, and its `held` is the first hold that covers it.
   One more hold never puts a snapshot on that list, and holds don't change what a bucket keeps.
 - No base of a surviving incremental is on that list, directly or through a chain. Wherever in the
   list an agent stops, nothing that's left has lost its base.
@@ -106,55 +111,46 @@ NOTES.md has the finer rules.
   kept has a reason, and every reason is true.
 - A snapshot's buckets are the day, the week from Monday and the month of its date in the policy's
   time zone.
-
-The function that makes a plan can't read the clock or anything else, which the compiler checks, so
-the same snapshots, policy and holds give the same plan.
+- The same snapshots, policy and holds give the same plan, whatever the time.
+- This is the plan that the agent is given. That the admin is shown the same one is only tested.
 
 **Of a hold:**
 - One on a name covers just the snapshot with that name and the time that it had on record. One on a
-  span covers just those taken at or after its start and before its end.
-- What it rescues is the list to delete without it, less the list with it, in that order. That the
+  span covers just those taken at or after its start and before its end. That a hold is saved with
+  the name, span and `expires_at` that were asked for is only tested.
+- It rescues just the snapshots that are on the list to delete without it, and not with it. That the
   answer has those names, and the right count in `covers`, is only tested.
-- If it has an `expires_at`, it's only placed if that's later than the time that the database gave.
-- Only a report, a new policy, and placing or releasing a hold ask to drop expired holds from the plan.
-  A report always does, before it works out what the holds lost. Which holds count as expired is only
-  tested.
+- It's only placed if its `expires_at`, if any, is in the future by the database's clock.
+- Expired holds are only dropped from the plan by a report, a new policy, or placing or releasing a
+  hold. A report always drops them before it works out what the holds lost. Which holds count as
+  expired is only tested.
 
-**Of a report,** for any record that earlier reports have made:
-- If it's accepted, every incremental still has its base, and the record reads back as a history. Of
-  snapshots with the same time, the one that was saved last counts as the newest.
-- All that it lists as taken is recorded, nothing else is added, and the machine stays within its
-  limit.
-- It passes the check if it keeps the rules in NOTES.md. Near the limit, that counts a new snapshot
-  twice if it's listed twice.
-- Its handler asks for the machine's lock, reads the record, checks the report against that and the
-  clock, and saves just what passed. No other code writes snapshots.
-- If it deletes snapshots that were on record and held, its handler queues a mail, and otherwise it
-  doesn't. That's given the id, reason and count of each hold that lost some, and of no other. The
-  mail's wording is only tested.
+**Of a report,** whatever was reported before:
+- It's checked against what's on record once its machine is locked, and only what passed is saved.
+  Nothing else changes a machine's snapshots.
+- It passes that check if it keeps the rules in NOTES.md, except that near the machine's limit the
+  proof needs room for a new snapshot each time that it's listed.
+- If it passes, all that it lists as taken is recorded and nothing else is added. With its deletions
+  made, the machine is within its limit, every incremental still has its base, and the record can be
+  read back. That the deletions are made is only tested.
+- Of snapshots with the same time, the one that was saved last counts as the newest.
 
 **Of callers,** for every route:
-- Unless a request is the admin's, it only asks for the rows of the machine that its key belongs to,
-  and only once the key has been looked up and found to be live.
-- Unless a request is the admin's, it only asks to list or change the holds that an agent placed. The
-  admin's are only read for a plan, which isn't given their reasons, and for the mail about a loss.
-  The exception is the statement that drops expired holds, whoever placed them.
-- Holds are only changed once a machine has been locked. That the admin's request locks the same
-  machine is only tested.
-- A key is only made after its machine's other keys have been revoked, and a machine has been locked
-  and found to be in use. That it's the same machine is only tested. Retiring one revokes its keys.
-- Replacing a key and retiring a machine revoke its keys before they ask for its row.
+- An agent only reaches its own machine, and only with a key that hasn't been revoked.
+- An agent's request asks to list, place or release holds as the agent, and never as the admin. That
+  this keeps it from the admin's holds and their reasons is only tested.
+- Holds are only changed once a machine has been locked. A key is only made once its machine's other
+  keys have been revoked, and a machine has been locked and found to be in use. For the admin's
+  requests, it's only tested that the right machine is locked.
+- Retiring a machine revokes its keys. Both that and replacing a key revoke before they lock the
+  machine, which is the order that avoids a deadlock with a report.
 
-**Of silence:** the step that ends an overdue machine's watch also queues a mail.
-
-**Of both kinds of mail:** each is addressed to `ADMIN_EMAIL`, and sending it doesn't succeed until the
-relay has taken it. That its job is never given up is only tested.
-
-**Where the proofs stop:** they know which functions are called, and with what, but not what a SQL
-statement does. So they take on trust that a machine's rows are the ones that its statements select,
-lock, add and delete, in the order that they were saved, and that those for an agent's holds leave out
-the admin's. They also trust Stet's libraries for keys, sessions, jobs and mail, and its copy of the
-tz database.
+**Of mail:**
+- When a silence is noticed, a mail is queued. That every silence is noticed is only tested.
+- A report that deletes held snapshots queues a mail, and one that deletes none doesn't. The count for
+  each hold is worked out correctly.
+- A mail is addressed to `ADMIN_EMAIL`, and doesn't count as sent until the relay has taken it. What
+  it says, and that a queued mail is tried until it's sent, are only tested.
 
 ### Checked at run time
 The database refuses, whichever route or job sends it:
@@ -181,8 +177,10 @@ newer than what builds on it.
   report stays quick whatever else is in the database.
 - Signing in, that a revoked key is refused, and that no reply tells an outsider what an agent has
   reported, or an agent what reason the admin gave for a hold.
-- That the watcher runs that step, and nothing else ends the watch of a machine in use. That each
-  silence is mailed just once, and that a mail is retried after an outage or a refusal.
+- That a machine in use stays watched until its silence is noticed. That each silence is mailed just
+  once, and that a mail is retried after an outage or a refusal.
+- That a request that's sent again with its `Idempotency-Key` isn't carried out twice, as long as
+  the agent's key hasn't been replaced in between.
 
 The tests include plain models of the plan, of keys and silence and of expiry, races, crashes and
 outages, a scene that's played with and without a secret, and two real copies of the server with 64
