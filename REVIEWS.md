@@ -66,3 +66,65 @@ All of it was on the built program, with Postgres and a real relay, and showed n
   timed request took over 1.5 s by itself.
 
 Older builds, and a relay with TLS or a login, weren't tried.
+
+## 2027-01-07, at 0b55917
+
+This looked where the review above didn't. The code hasn't changed since, so its bug is still open.
+
+### Bug: some refused reports have no `code`, and one that's too long has no `field` either
+README.md says of `POST /reports` that "a refusal has a `code`, and the `field` at fault", with no
+exception. So an agent's script can't go by `code`, as when it should split a first report of a large
+backlog. This is a small bug: each report is rightly refused, with 400, and nothing is lost.
+
+| The report | The right answer has | The program's answer had |
+|-|-|-|
+| 10,001 valid `snapshots` | A `code`, and the `field` `snapshots` | Just `{"error": "may list 10,000 snapshots and 10,000 deletions"}` |
+| 10,001 names in `deleted` | A `code`, and the `field` `deleted` | The same |
+| `{"snapshots": [{"name": "a", "taken_at": "2027-01-01T02:00:00"}]}`, with no offset | Both | A `field`, but no `code` |
+| A name of 256 bytes or with a tab, no `taken_at`, or `{"deleted": null}` | Both | A `field`, but no `code` |
+
+A time before 1970, an unknown base and a misspelled field did get both.
+
+### For the owner to decide
+Each of these was seen. None breaks a rule in README.md or NOTES.md, but each could hurt.
+- **A machine whose clock has been reset is told to delete each new backup, and nobody is mailed.** One
+  that keeps 2 daily buckets had snapshots from 1 and 2 January 2027. It then reported three, dated 1
+  to 3 January 1970. Each got 204 and went straight on the list to delete, and each ended the silence.
+- **A clock that's put back by seconds can leave a chain unprotected.** An incremental that's dated 2 s
+  before its base gets 409 `older_than_base`, and the next in its chain gets `unknown_base`. After the
+  next day's full snapshot, their base was on the list. README.md says only to delete once all has
+  been accepted, so an agent that obeys can't delete again unless it gives a false time or drops them.
+- **Going back to an earlier `ADMIN_EMAIL` brings back its old password.** The new `ADMIN_PASSWORD` got
+  401 and the old one 200, with no warning. So a forgotten password can't be reset by leaving an
+  address and returning, and an admin who was shut out of a shared address gets back in.
+- **A valid `ADMIN_EMAIL` stops the service from starting if it's long or has a slash.** The accounts
+  library takes 64 bytes, which README.md doesn't say. With 76, a new database gave `bad_name`, and one
+  in use ended with "it has no account, so check ADMIN_PASSWORD", though the password was good.
+- **Restoring the database undoes later holds and revocations,** and README.md doesn't mention
+  restores. After one from `pg_dump`, a replaced key worked again, a snapshot that had been held since
+  was back on the list, and the next hold reused that hold's id.
+- **Only the log shows that mail can't be sent.** The service starts with a wrong relay password or an
+  untrusted certificate. A relay on the same machine that wants TLS but no login is never offered TLS,
+  and so gets no mail. `/healthz` also says `ok` while the database is down.
+
+### What else was tried
+All of it was on the built or released program, with Postgres, and showed no other bug.
+- Relays with STARTTLS, port 465, both kinds of login, an `@` or `:` in the password, TLS stripped, or
+  a hang at each stage. No password was sent in the clear, or to a relay that wasn't trusted.
+- 1,122 mails whose machines' names had nearly every character up to U+FFFF, and odd spacing. Each
+  arrived once and read back exactly.
+- Three older builds (0b0049e, 09488c1 and 058a230), upgraded in turn while all kept serving, and then
+  started again. They did as README.md says, and their keys, sessions, repeats and queued mail carried over.
+- Two copies whose database dropped connections, went down and went silent, and one copy frozen for
+  25 s, while six agents retried. All 2,050 losses and 25 silences were mailed just once, no hold was
+  placed twice, and every plan was right.
+- Twenty full machines at once, with 2 million snapshots. A small machine's report never took over
+  2.4 s. On one core with 2 GB, a third of twelve of the largest plans at once got 503.
+- A database role with another time zone, date style, encoding and isolation level, and four copies
+  that start at once on an empty database or with a new admin.
+- Times in nanoseconds, wrong content types, empty and doubled bodies, odd ids and idempotency keys,
+  242 machines in pages, and the admin's repeats across a new login or password.
+- A key that's replaced during an upload, an upload that's cut short, and 4,500 calls with a revoked
+  key from a good agent's address, behind a proxy.
+
+A connection pooler, a failover, and a database whose clock differs from the server's weren't tried.
