@@ -59,6 +59,12 @@ pub fn enroll(admin: TestClient, name: Str, wanted: Policy = two_days()) -> Test
   }
 }
 
+// Has the admin replace the machine's key, and signs its agent in with the new one.
+pub fn TestMachine.with_new_key(self, admin: TestClient) -> TestMachine {
+  key = admin.post("/machines/{@id}/key", "").text_at("key")
+  TestMachine { id: @id, agent: agent_with_key("agent {@id}", key) }
+}
+
 pub fn taken(name: Name, moment: Str, base: Name? = none) -> Taken {
   Taken { name, taken_at: time.parse(moment) else panic("not a time"), base }
 }
