@@ -1,7 +1,10 @@
 // Requests that an agent sends again with their Idempotency-Key, after its own key was replaced.
+import tasks
 import server/scenarios
 import ./policy { Policy }
-import ./scenes { TestMachine, enroll, on_name, signed_in_admin, taken, two_days, with_server }
+import ./scenes {
+  TestMachine, enroll, post_machine, on_name, signed_in_admin, taken, two_days, with_server,
+}
 
 with scenarios
 
@@ -52,4 +55,100 @@ test "a hold that's repeated two keys later gets its first answer, and never ano
     expect db1.holds(admin) == [(first.int_at("id"), 1)]
     expect db2.holds(admin) == [(other.int_at("id"), 1)]
   })
+}
+
+test "a repeat isn't carried out again if it, or its first try, races a new key" {
+  with_server(() => {
+    admin = signed_in_admin()
+    db1 = enroll(admin, "db1", one_day())
+    _ = db1.report([taken("a", "2027-01-01T02:00:00Z")])
+    (first, again) = simulate(only: [], () => {
+      tasks.all(
+        () => db1.send("h1", "/holds", on_name("a")),
+        () => db1.with_new_key(admin).send("h1", "/holds", on_name("a")),
+      )
+    })
+
+    expect again.status() == 201 and db1.holds(admin) == [(again.int_at("id"), 1)]
+    expect first.status() == 401 or first.body == again.body
+  })
+}
+
+test "keys that are asked for at once share their repeats, even a machine's first" {
+  set_time_limit(120s)
+  has_key = each(true, false)
+  with_server(() => {
+    admin = signed_in_admin()
+    db1 = TestMachine { id: post_machine(admin, "db1").int_at("id"), agent: scenarios.anonymous() }
+    if has_key { _ = db1.with_new_key(admin) }
+    body = scenes.on_span("2027-01-01T00:00:00Z")
+    _ = simulate(only: [:slow], () => {
+      tasks.map_index(2, _ => {
+        // A transaction that stalls is rolled back, and its caller is told to try again.
+        var issued = admin.post("/machines/{db1.id}/key", "")
+        while issued.status() == 503 { issued = admin.post("/machines/{db1.id}/key", "") }
+        agent = scenes.agent_with_key("db1", issued.text_at("key"))
+        TestMachine { id: db1.id, agent }.send("h1", "/holds", body)
+      })
+    })
+
+    last = db1.with_new_key(admin).send("h1", "/holds", body)
+    expect db1.holds(admin) == [(last.int_at("id"), 0)]
+  })
+}
+
+// ## Whatever is sent
+// Twin machines are sent the same requests, but only one of them ever gets a new key.
+
+type Request = report_b | lose_b | hold_a | hold_b
+type Label = one | other
+type Step = send(Request, Label) | replace_key | crash | wait_half_a_day
+type Steps = List<Step> where it.size <= 6
+
+// Returns the answer, without what differs between twins.
+fn TestMachine.answer_to(self, request: Request, label: Label) -> Text {
+  reply = match request {
+    :report_b => @send("{label}", "/reports", report_of_b)
+    :lose_b => @send("{label}", "/reports", `{"deleted":["b"]}`)
+    :hold_a => @send("{label}", "/holds", on_name("a"))
+    :hold_b => @send("{label}", "/holds", on_name("b"))
+  }
+
+  if reply.status() == 201 { reply.json_at("rescued") } else { "{reply.status()} {reply.body}" }
+}
+
+fn compare_twins(steps: [Step]) {
+  with_server(() => {
+    admin = signed_in_admin()
+    steady = enroll(admin, "steady", one_day())
+    var renewed = enroll(admin, "renewed", one_day())
+    for twin in [steady, renewed] { _ = twin.report([taken("a", "2027-01-01T02:00:00Z")]) }
+
+    for step in steps {
+      match step {
+        :send(request, label) => {
+          expect renewed.answer_to(request, label) == steady.answer_to(request, label)
+        }
+        :replace_key => renewed = renewed.with_new_key(signed_in_admin())
+        :crash => {
+          scenarios.kill()
+          scenarios.start([])
+        }
+        :wait_half_a_day => scenarios.move_clock(12h + 1m)
+      }
+
+      expect renewed.kept() == steady.kept() and renewed.to_delete() == steady.to_delete()
+      expect renewed.holds(admin).size == steady.holds(admin).size
+    }
+  })
+}
+
+test "a new key changes no answer, and nothing that's saved" (steps: Steps) {
+  set_time_limit(5m)
+  compare_twins(steps + [Step.replace_key] + steps)
+}
+
+test "a new key neither ends nor extends an Idempotency-Key's day" {
+  half_a_day: List<Step> = [:wait_half_a_day, :replace_key, :crash, :send(:hold_a, :one)]
+  compare_twins([Step.send(:hold_a, :one)] + half_a_day + half_a_day)
 }
