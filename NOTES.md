@@ -28,6 +28,8 @@
 11. Until its `expires_at`, a hold protects all that it covers, and their bases, unless someone
     releases it.
 12. A hold without `expires_at` never ends by itself.
+13. Within its day, a request that an agent repeats with its `Idempotency-Key` is never carried out
+    twice, whichever of its machine's keys it uses.
 
 ## Other rules
 - A bucket only counts if it has a snapshot. So "keep 7 daily" means the 7 most recent days that have
@@ -45,6 +47,8 @@
 - A machine may have 100,000 snapshots, with no exception for a full one. If they're all one chain,
   its agent has to give up one that's kept to make room.
 - Agents have no rate limit.
+- A new key changes no answer to an agent's repeat, and doesn't extend its day. A revoked key gets 401
+  even for a repeat. One machine's `Idempotency-Key` never affects another's.
 - A snapshot is refused if it's from before 1970 or over an hour ahead, if it's older than its base,
   if its name is on record with another time or base, or if the same report deletes it.
 - A base has to be on record or in the same report. There the order only matters if the two have the

@@ -78,7 +78,7 @@ an agent should begin each round with a report, even `{}`.
 
 | Route | Who | |
 |-|-|-|
-| `POST /reports` | Agent | Takes `snapshots` and `deleted`, or `{}` to show that it's alive. It's safe to send again until the next report. After that it needs its first `Idempotency-Key` header, which lasts a day. A refusal has a `code`, and the `field` at fault |
+| `POST /reports` | Agent | Takes `snapshots` and `deleted`, or `{}` to show that it's alive. It's safe to send again until the next report. After that it needs its first `Idempotency-Key` header, which lasts a day, even if the agent gets a new key. A refusal has a `code`, and the `field` at fault |
 | `GET /plan` | Agent | What to delete, and why the rest is kept |
 | `POST /holds` | Agent | Takes a `reason`, and either `snapshot` or `taken_from`, with an optional `taken_before`. Either kind may have an `expires_at` in the future. May get 409 `unknown_snapshot` or `too_many_holds`. Sent again, it places another hold, unless it has its first `Idempotency-Key`. It then gets its first answer, or 409 if that was over 1 MiB or the hold has been released or has expired |
 | `GET /holds`, `DELETE /holds/:hold` | Agent | Lists the holds that its machine's agent placed, earliest first, or releases one |
@@ -139,9 +139,10 @@ and mail, and its copy of the tz database.
 - An agent only reaches its own machine, and only with a key that hasn't been revoked.
 - An agent's request asks to list, place or release holds as the agent, and never as the admin. That
   this keeps it from the admin's holds and their reasons is only tested.
-- Holds are only changed once a machine has been locked. A key is only made once its machine's other
-  keys have been revoked, and a machine has been locked and found to be in use. For the admin's
-  requests, it's only tested that the right machine is locked.
+- Holds are only changed once a machine has been locked. For the admin's requests, it's only tested
+  that the right machine is locked.
+- A key is only saved as its machine's only one, and if that machine has been locked and found to be
+  in use. That it replaces the key that the machine had is only tested.
 - Retiring a machine revokes its keys. Both that and replacing a key revoke before they lock the
   machine, which is the order that avoids a deadlock with a report.
 
@@ -179,8 +180,8 @@ newer than what builds on it.
   reported, or an agent what reason the admin gave for a hold.
 - That a machine in use stays watched until its silence is noticed. That each silence is mailed just
   once, and that a mail is retried after an outage or a refusal.
-- That a request that's sent again with its `Idempotency-Key` isn't carried out twice, as long as
-  the agent's key hasn't been replaced in between.
+- That a request that's sent again with its `Idempotency-Key` isn't carried out twice, under any of
+  its machine's keys.
 
 The tests include plain models of the plan, of keys and silence and of expiry, races, crashes and
 outages, a scene that's played with and without a secret, and two real copies of the server with 64

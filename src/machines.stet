@@ -73,7 +73,8 @@ fn retire(admin: Admin, edit tx: Tx, id: Id<Machines>) {
     }
   }
 
-  revoke_keys(edit tx, admin, id)
+  lock_keys(edit tx, admin, id)
+  api_keys_sql.revoke_device_keys(edit tx, "{id}")
 
   // Its holds stop expiring at `retired_at`. If that were from before a wait for the lock, one that
   // expired during the wait would come back.
@@ -85,12 +86,11 @@ fn retire(admin: Admin, edit tx: Tx, id: Id<Machines>) {
     """)
 }
 
-// Call this before locking the machine. Until `tx` ends, nobody else can change its keys, so none
-// is added behind the revocation.
-pub fn revoke_keys(edit tx: Tx, _: Admin, id: Id<Machines>) {
+// Call this before changing the machine's keys, and lock the machine after that. Until `tx` ends,
+// nobody else can change its keys, so none is added behind a revocation.
+pub fn lock_keys(edit tx: Tx, _: Admin, id: Id<Machines>) {
   lock_name = "keys of machine {id}"
   tx.execute("select pg_advisory_xact_lock(hashtextextended(current_schema() || {lock_name}, 0))")
-  api_keys_sql.revoke_device_keys(edit tx, "{id}")
 }
 
 pub fn lock_active(edit tx: Tx, admin: Admin, id: Id<Machines>) -> Machine {

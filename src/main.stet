@@ -9,7 +9,6 @@ import server/api_keys_sql
 import server/config
 import server/db { Db }
 import server/http
-import server/idempotency_sql
 import server/session
 import server/session_sql
 import server/tables
@@ -102,25 +101,19 @@ claim never uses expiry.drop_expired_holds except [
   holds.release,
 ]
 
-// A key is only made for a machine that's locked and in use, once its other keys have been revoked.
-claim before api_keys_sql.add(_, _, _, _, _, rights, _, _, _) inside idempotency_sql.write {
-  any machines.lock_active(_, _, id) returned _ {
-    (any api_keys_sql.device_key_rights(device) returned made {
-      device == "{id}" and identical(made, rights)
-    })
-      and any api_keys_sql.revoke_device_keys(_, device, key) returned _ {
-        device == "{id}" and key is none
-      }
-  }
-}
+// Keys are only made by `issue_key`, whose claims say when. They're only revoked without a
+// replacement for good, since that forgets the agent's Idempotency-Keys.
+claim never uses api_keys_sql.add except [agent_keys.issue_key]
+claim never uses api_keys_sql.revoke_device_keys except [machines.retire]
 
 // A report locks its key and then its machine. If revoking took them the other way round, an agent
 // could keep its key by making that deadlock. Each function here is a whole transaction.
-claim before api_keys_sql.revoke_device_keys(_, _, _) inside machines.retire, agent_keys.issue_key {
+spec fn no_machine_is_reached() -> Bool {
   access.machines_for never called and OneMachine.row never called
 }
 
-claim never uses api_keys_sql.revoke_device_keys except [machines.revoke_keys]
+claim before api_keys_sql.add inside agent_keys.issue_key { no_machine_is_reached() }
+claim before api_keys_sql.revoke_device_keys inside machines.retire { no_machine_is_reached() }
 
 fn add_routes(edit router: http.Router<Text>, mailer: Mailer) {
   from mailer
