@@ -1,5 +1,5 @@
 import json
-import server/scenarios { as_user, kill, start }
+import server/scenarios { as_user, becomes_true, checkpoint, kill, start }
 import ./scenes { admin_email, admin_password, enroll, signed_in_admin, with_server }
 
 with scenarios
@@ -39,5 +39,52 @@ test "a new admin takes over from the last, and agents keep their keys" {
     start(["ADMIN_EMAIL={admin_email}"])
     expect next.get("/machines").status() == 401
     expect signed_in_admin().get("/machines").status() == 200
+  })
+}
+
+fn start_as(email: Str, password: Str) {
+  start(["ADMIN_EMAIL={email}", "ADMIN_PASSWORD={password}"])
+}
+
+// Returns false if the service is still running after ten seconds, or doesn't blame a setting.
+fn is_refused(email: Str, password: Str) -> Bool {
+  kill()
+  since = checkpoint()
+  _ = scenarios.start_command("ADMIN_EMAIL={email} ADMIN_PASSWORD='{password}' PORT=8090")
+  becomes_true(10s, () => since.exit_codes() == [2])
+}
+
+test "going back to an earlier address sets its password afresh" {
+  with_server(() => {
+    first = signed_in_admin()
+    db1 = enroll(first, "db1")
+    start_as("two@example.com", "the second password")
+    expect db1.report([]).status() == 204
+    start_as(admin_email, "the third password")
+    expect scenes.log_in(admin_email, admin_password).status() == 401
+    expect scenes.log_in(admin_email, "the third password").status() == 200
+    expect first.get("/machines").status() == 401
+    expect scenes.log_in("two@example.com", "the second password").status() == 403
+
+    start_as(admin_email, "the fourth password")
+    expect scenes.log_in(admin_email, "the fourth password").status() == 401
+    expect scenes.log_in(admin_email, "the third password").status() == 200
+    expect db1.report([]).status() == 204
+  })
+}
+
+test "another address doesn't start without a good password, and the admin stays" {
+  email = each("two@example.com", "unknown@example.com")
+  password = each("", "short", "password", "a line break\n")
+  with_server(() => {
+    start_as("two@example.com", "the second password")
+    start_as(admin_email, admin_password)
+    admin = signed_in_admin()
+    expect is_refused(email, password)
+
+    start_as(admin_email, password)
+    expect admin.get("/machines").status() == 200
+    expect scenes.log_in(admin_email, admin_password).status() == 200
+    expect scenes.log_in("two@example.com", "the second password").status() == 403
   })
 }
