@@ -1,5 +1,7 @@
 import json
-import server/scenarios { as_user, becomes_true, checkpoint, kill, start }
+import net
+import tasks
+import server/scenarios { TestClient, as_user, becomes_true, checkpoint, kill, start }
 import ./scenes { admin_email, admin_password, enroll, signed_in_admin, with_server }
 
 with scenarios
@@ -86,5 +88,99 @@ test "another address doesn't start without a good password, and the admin stays
     expect admin.get("/machines").status() == 200
     expect scenes.log_in(admin_email, admin_password).status() == 200
     expect scenes.log_in("two@example.com", "the second password").status() == 403
+  })
+}
+
+// ## Whatever the settings have been
+// There's one admin, with one password, and only the sessions since that was set work.
+
+type Person = ann | bob
+type Phrase = red | green | blue
+type Step = restart(Person, Phrase?) | change_password(Phrase)
+type Steps = List<Step> where it.size <= 5
+
+fn Person.email(self) -> Text { "{self}@example.com" }
+
+fn Phrase.password(self) -> Text { "a {self} password" }
+
+fn can_log_in(person: Person, phrase: Phrase) -> Bool {
+  scenes.log_in(person.email(), phrase.password()).status() == 200
+}
+
+fn compare_with_model(steps: [Step]) {
+  with_server(() => {
+    var ended: List<TestClient> = [signed_in_admin()], sessions = List<TestClient>()
+    var admin = Person.ann, phrase = Phrase.red
+    start_as(admin.email(), phrase.password())
+
+    for step in steps {
+      session = as_user("admin").with_login(scenes.log_in(admin.email(), phrase.password()))
+      sessions.push(session)
+      match step {
+        :restart(person, setting) => {
+          password = setting?.password() else ""
+          if person != admin and setting is some(given) {
+            (admin, phrase) = (person, given)
+            ended.append(replace(edit sessions, []))
+          }
+
+          if person != admin { expect is_refused(person.email(), password) }
+          start_as(admin.email(), password)
+        }
+        :change_password(wanted) => {
+          body =
+            json.object().put("password", phrase.password()).put("new_password", wanted.password())
+          expect session.post("/password", body.finish()).status() == 200
+          phrase = wanted
+          ended.append(replace(edit sessions, []))
+        }
+      }
+
+      expect sessions.all(kept => kept.get("/machines").status() == 200)
+      expect ended.all(former => former.get("/machines").status() == 401)
+      for person in Person.all {
+        for guess in Phrase.all {
+          expect can_log_in(person, guess) == (person == admin and guess == phrase)
+        }
+      }
+    }
+  })
+}
+
+test "only the admin's latest password and sessions work" (steps: Steps) {
+  set_time_limit(5m)
+  compare_with_model(steps + [Step.restart(:bob, :green), Step.restart(:ann, :blue)])
+}
+
+// ## Copies that start at once
+
+// Starts another copy of the service, and returns a client of it once it's listening.
+fn start_copy(port: net.Port, person: Person) -> TestClient {
+  settings = "PORT={port} ADMIN_EMAIL={person.email()} ADMIN_PASSWORD='{Phrase.green.password()}'"
+  _ = scenarios.start_command(settings)
+  client = scenarios.anonymous().with_port(port)
+  expect becomes_true(2m, () => client.get("/healthz").end is :status(200))
+  client
+}
+
+test "copies that start at once leave one admin, and don't end each other's sessions" {
+  set_time_limit(5m)
+  other = each(Person.all)
+  with_server(() => {
+    start_as(Person.ann.email(), Phrase.red.password())
+    start_as(admin_email, admin_password)
+    logins = simulate(only: [], () => {
+      tasks.map_index(2, at => {
+        person = [Person.ann, other][at]
+        body = json.object().put("email", person.email()).put("password", Phrase.green.password())
+        start_copy(net.Port(8100 + at), person).post("/login", body.finish())
+      })
+    })
+
+    expect Person.all.count(person => can_log_in(person, :green)) == 1
+    expect not can_log_in(:ann, :red)
+    if other is :ann {
+      expect logins.all(login => as_user("ann").with_login(login).get("/machines").status() == 200)
+    }
   })
 }
