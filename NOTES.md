@@ -30,6 +30,8 @@
 12. A hold without `expires_at` never ends by itself.
 13. Within its day, a request that an agent repeats with its `Idempotency-Key` is never carried out
     twice, whichever of its machine's keys it uses.
+14. An admin who has been shut out never gets back in by an old session, or by an old password that
+    hasn't been set again.
 
 ## Other rules
 - A bucket only counts if it has a snapshot. So "keep 7 daily" means the 7 most recent days that have
@@ -66,8 +68,11 @@
   `ADMIN_EMAIL`. It's sent even if the agent has since come back or been retired. After a crash it may
   be sent again, with the same Message-ID.
 - A retired machine keeps its snapshots and its policy, which can't be changed. Its name is free.
-- There's one admin. Starting with a new `ADMIN_EMAIL` shuts the last one out, which is also the way
-  back in after a forgotten password. Agents keep their keys.
+- There's one admin. Starting with any other `ADMIN_EMAIL`, even an earlier one, shuts that admin out
+  and makes `ADMIN_PASSWORD` the password. That's also the way back in after a forgotten password.
+  Agents keep their keys. An address that only differs in case is the same one.
+- If that `ADMIN_PASSWORD` is missing or unacceptable, the service doesn't start, and the admin stays.
+  It needs 8 characters, in at most 4,096 bytes, and can't be a common one or have a control character.
 
 ### Holds
 - A hold has a reason, which is 1 to 255 bytes of printable text, and covers either one snapshot or a

@@ -15,7 +15,7 @@ as if it had none.
 | Setting | |
 |-|-|
 | `DATABASE_URL` | A Postgres URL |
-| `ADMIN_EMAIL`, `ADMIN_PASSWORD` | The admin's login, and where alerts go. The password is only read when the address is new |
+| `ADMIN_EMAIL`, `ADMIN_PASSWORD` | The admin's login, and where alerts go. The password is only read when the address isn't the current admin's, who is then shut out. So give every copy the same address |
 | `SMTP`, `MAIL_FROM` | The mail relay's HOST:PORT, and the sender. `SMTP=log` prints mail instead, for trying it out |
 | `SMTP_LOGIN` | user:password@HOST, if the relay needs one |
 | `HOST`, `PORT`, `HOSTS` | Where it listens (127.0.0.1:8080), and the names that it answers to. To serve other machines, put it behind a proxy with TLS and set `STET_BEHIND_PROXY=https` |
@@ -176,6 +176,7 @@ newer than what builds on it.
   retired machine's holds no longer expire.
 - That writes for a machine don't deadlock, that a busy agent can be shut out, and that a large
   report stays quick whatever else is in the database.
+- That only the current admin's latest password and sessions work, whatever the address has been.
 - Signing in, that a revoked key is refused, and that no reply tells an outsider what an agent has
   reported, or an agent what reason the admin gave for a hold.
 - That a machine in use stays watched until its silence is noticed. That each silence is mailed just

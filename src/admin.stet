@@ -3,7 +3,7 @@ import backoff
 import error
 import settings
 import server/account
-import server/db
+import server/db { Tx }
 import server/http { Anyone, NoLimit, Request, Response, SignedIn }
 import server/members
 import server/members_sql
@@ -19,36 +19,59 @@ pub fn add_routes(edit router: http.Router<Text>) {
   })
 }
 
-// The database may drop a connection while the server starts. Each step is safe to repeat.
+// The database may drop a connection while the server starts. The transaction is safe to repeat.
 pub fn set_up_account() {
-  current = backoff.retry(find_or_add_account, is_transient, max_attempts: 10)
-    else fail settings.invalid("ADMIN_EMAIL", "it has no account, so check ADMIN_PASSWORD")
-
-  backoff.retry(() => shut_out_all_but(current), is_transient, max_attempts: 10)
+  backoff.retry(() => db.transaction_no_retry(hand_over), is_transient, max_attempts: 10) catch e {
+    if e.status != 400 { fail e }
+    if e.client_code() == "bad_name" { fail settings.invalid("ADMIN_EMAIL", "it can't be a login") }
+    fail settings.invalid("ADMIN_PASSWORD", e.reason)
+  }
 }
 
 fn is_transient(failure: error.Error) -> Bool {
   failure.retry_advice() is :retry | :outcome_unknown
 }
 
-fn find_or_add_account() -> members.Member? {
-  members.add_admin_from_env("ADMIN_EMAIL", "ADMIN_PASSWORD", accounts, access.admin_role)
-  members_sql.any_by_name(Env.get("ADMIN_EMAIL") else "")
+// There's one admin at a time, so any other ADMIN_EMAIL counts as new, and shuts the last one out.
+fn hand_over(edit tx: Tx) {
+  // Copies that start at once take turns, and each reads the accounts once its turn has come.
+  _ = tx.execute_and_count(
+    "select pg_advisory_xact_lock(hashtextextended(current_schema() || 'admin', 0))"
+  )
+
+  address = Env.get("ADMIN_EMAIL") else ""
+  (found, everyone) =
+    db.outside_transaction(() => { (members_sql.any_by_name(address), members_sql.list().items) })
+
+  allowed = members.allowed_by_app()
+  match found {
+    none => {
+      added = members.add_account(edit tx, address, password_from_settings(), accounts)
+      members.confirm_address(edit tx, added.id, address, allowed, accounts)
+      members.set_role(edit tx, added.id, access.admin_role, allowed, accounts)
+    }
+    some(known) => if known.disabled {
+      members.set_password(edit tx, known.id, password_from_settings(), allowed, accounts)
+      members.enable(edit tx, known.id, allowed, accounts)
+    }
+  }
+
+  for former in everyone {
+    if former.id == found?.id or former.disabled { continue }
+    members.disable(edit tx, former.id, allowed, accounts)
+  }
 }
 
-// There's one admin at a time, so a new ADMIN_EMAIL shuts the last one out.
-fn shut_out_all_but(current: members.Member) {
-  everyone = members_sql.list().items
-  db.transaction(tx => {
-    if current.disabled {
-      members.enable(edit tx, current.id, members.allowed_by_app(), accounts)
-    }
+fn password_from_settings() -> members.PasswordHash {
+  password = settings.secret("ADMIN_PASSWORD") else fail error.bad_request("it isn't set")
 
-    for former in everyone {
-      if former.id == current.id or former.disabled { continue }
-      members.disable(edit tx, former.id, members.allowed_by_app(), accounts)
-    }
-  })
+  // A password that nobody can type, as with a stray line break, would lock the admin out.
+  bytes = password.expose().exact_bytes()
+  if bytes.utf8() is none or bytes.any(byte => byte is 0..=31 | 127) {
+    fail error.bad_request("it contains a line break or another control character")
+  }
+
+  members.hash_password(password.expose(), accounts)
 }
 
 // The library slows down whoever guesses passwords.

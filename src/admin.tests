@@ -38,7 +38,7 @@ test "a new admin takes over from the last, and agents keep their keys" {
     expect db1.report([]).status() == 204
 
     kill()
-    start(["ADMIN_EMAIL={admin_email}"])
+    start_as(admin_email, admin_password)
     expect next.get("/machines").status() == 401
     expect signed_in_admin().get("/machines").status() == 200
   })

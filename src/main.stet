@@ -143,6 +143,7 @@ fn main() {
   // Agents tend to report at the same hour, and serializable transactions would keep undoing each
   // other. So each write for a machine locks that machine's row before it reads anything.
   var opened = db.open_from_settings(db.all_read_committed())
+  opened.allow_extra_connection()  // Setting up the admin's account takes two.
   opened.migrate<database.Migrations>()
   with Db = opened { admin.set_up_account() }
 

@@ -234,12 +234,12 @@ test "the admin is mailed whatever fails as the silence is noticed" {
   })
 }
 
-// The test above found these cases, in which the server exited at one or the other step of setting
-// up the admin's account. If an edit shifts them, take that step's retries out and search again.
+// The test above found these cases, in which the server exited as it set up the admin's account. If
+// an edit shifts them, take the retries out of `set_up_account` and search again.
 test "the admin is mailed if the database drops its connections during a restart" {
   faults = each(
     "random_fault(step, 1), random_fault(step, 15), random_fault(step, 16), order(4091629824), dice(754472)",
-    "random_fault(step, 1), random_fault(step, 7), random_fault(step, 8), order(3279641472), dice(14604)",
+    "random_fault(step, 1), random_fault(step, 3), random_fault(step, 4), random_fault(step, 7), random_fault(step, 8), random_fault(step, 11), order(3888760000), dice(972190)",
   )
 
   with_server(() => {
