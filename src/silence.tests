@@ -1,5 +1,6 @@
 import json
 import sim
+import tasks
 import time
 import server/scenarios {
   Checkpoint, TestClient, becomes_true, checkpoint, consistently, day, kill, last_as_reply,
@@ -7,8 +8,8 @@ import server/scenarios {
 }
 import ./policy { Policy, SilenceSeconds }
 import ./scenes {
-  Lock, admin_email, enroll, held_up_by, mails_settle_at, signed_in_admin, taken, two_days,
-  with_server,
+  Lock, TestMachine, admin_email, enroll, held_up_by, mails_settle_at, signed_in_admin, taken,
+  two_days, with_server,
 }
 
 with scenarios
@@ -89,6 +90,72 @@ test "a new policy moves the deadline, and doesn't repeat a mail" {
     expect mails_settle_at(since, 1)
     move_clock(1h)
     expect mails_settle_at(since, 2)
+  })
+}
+
+// Returns the text of each mail about a machine, oldest first.
+fn mails_about(since: Checkpoint, machine: TestMachine) -> List<Text> {
+  since.outgoing_calls("MAIL")
+    .map(call => last_as_reply([call]).body)
+    .filter(text => text.contains("(machine {machine.id})"))
+}
+
+// Adds machines that allow 5 seconds, has them all report, and stops the service for 10 seconds.
+// Returns each with the time of its report.
+fn silent_across_a_stop(admin: TestClient, count: Size) -> List<(TestMachine, Text)> {
+  machines = List.filled_by(count, at => enroll(admin, "db{at}", allowing(60)))
+  reported = tasks.map(machines, machine => {
+    expect machine.report([]).status() == 204 and allow(admin, machine.id, 5) == 200
+    (copy machine, admin.get("/machines/{machine.id}").text_at("last_report_at"))
+  })
+
+  kill()
+  scenarios.wait(10s)
+  start([])
+  reported
+}
+
+test "a silence across a stop is mailed, though its agent reports as soon as it can" {
+  set_time_limit(120s)
+  with_server(() => {
+    since = checkpoint()
+    silent = silent_across_a_stop(signed_in_admin(), 20)
+    expect tasks.map(silent, ((machine, _)) => machine.report([]).status()).all(got => got == 204)
+    scenarios.wait(3s)
+    for (machine, last_report_at) in silent {
+      mails = mails_about(since, machine)
+      expect mails.size == 1 and mails[0].contains("its last report, at {last_report_at}.")
+    }
+  })
+}
+
+test "a silence across a stop is mailed, though a new policy or retiring ends it" {
+  set_time_limit(120s)
+  with_server(() => {
+    (admin, since) = (signed_in_admin(), checkpoint())
+    silent = silent_across_a_stop(admin, 10).map(((machine, _)) => copy machine)
+    _ = tasks.map_index(10, at => {
+      if at % 2 == 0 {
+        expect allow(admin, silent[at].id, 86_400) == 200
+      } else {
+        expect admin.post("/machines/{silent[at].id}/retire", "").status() == 204
+      }
+    })
+
+    scenarios.wait(3s)
+    for machine in silent {
+      mails = mails_about(since, machine)
+      expect mails.size == 1 and mails[0].contains("allows 5s of silence")
+    }
+
+    punctual = enroll(admin, "punctual", allowing(5))
+    for _ in 0..5 {
+      scenarios.wait(2s)
+      expect punctual.report([]).status() == 204
+    }
+
+    expect admin.post("/machines/{punctual.id}/retire", "").status() == 204
+    expect mails_settle_at(since, 10)
   })
 }
 
