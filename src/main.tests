@@ -1,6 +1,7 @@
 // Compares the server with a plain model of keys, retirement and silence.
 import json
-import server/scenarios { TestClient, checkpoint, kill, last_as_reply, move_clock, start }
+import time
+import server/scenarios { Reply, TestClient, checkpoint, kill, last_as_reply, move_clock, start }
 import ./policy { Policy }
 import ./scenes { admin_password, agent_with_key, enroll, signed_in_admin, two_days, with_server }
 
@@ -28,12 +29,25 @@ data Model {
   silent_hours: Int = 0,
   is_mailed: Bool = false,
   is_retired: Bool = false,
-  mails: Int = 0,
+  since: Text = "the machine was added",
+  mails: List<Text> = [],
 }
 
 fn Model.agent(self) -> TestClient { copy @keys[@keys.size - 1] }
 
 fn Model.is_overdue(self) -> Bool { @silent_hours > @allowed_hours }
+
+// A silence earns its mail as soon as it's too long, whatever happens next.
+fn Model.note_silence(edit self, host: Host) {
+  if @is_overdue() and not @is_mailed and not @is_retired {
+    allowed = time.format_duration(1h * @allowed_hours + 30m)
+    @mails.push(
+      "The backup agent on {host} (machine {@id}) has been silent since {@since}. Its policy allows {allowed} of silence."
+    )
+  }
+
+  @is_mailed = @is_overdue()
+}
 
 // The extra half hour keeps a deadline clear of the seconds that the steps take.
 fn allowing(hours: Hours) -> Policy {
@@ -47,6 +61,10 @@ fn take_step(action: Action, admin: TestClient, edit models: [Model]) {
       expect model.agent().post("/reports", `{}`).status()
         == if model.is_retired { 401 } else { 204 }
       model.silent_hours = 0
+      if not model.is_retired {
+        model.since =
+          "its last report, at {admin.get("/machines/{model.id}").text_at("last_report_at")}"
+      }
     }
     :send_bad_report(host) => {
       model = models[Int(host)]
@@ -85,7 +103,19 @@ fn take_step(action: Action, admin: TestClient, edit models: [Model]) {
   }
 }
 
-fn compare_with_model(actions: [Action]) {
+fn expect_to_match(models: [Model], mails: [Reply]) {
+  sent = mails.map(mail => mail.body.lines()[..2].join(" "))
+  expect sent.sorted() == models.flat_map(model => copy model.mails).sorted()
+  for model in models {
+    for at, key in model.keys {
+      works = at == model.keys.size - 1 and not model.is_retired
+      expect key.get("/plan").status() == if works { 200 } else { 401 }
+    }
+  }
+}
+
+// In a hurry, each step comes before the watcher has had time to look at what the last one did.
+fn compare_with_model(actions: [Action], is_hurried: Bool = false) {
   with_server(() => {
     (admin, since) = (signed_in_admin(), checkpoint())
     var models = Host.all.map(host => {
@@ -95,19 +125,20 @@ fn compare_with_model(actions: [Action]) {
 
     for action in actions {
       take_step(action, admin, edit models)
+      for host in Host.all { models[Int(host)].note_silence(host) }
+      if is_hurried { continue }
       scenarios.wait(2s)
-      subjects = since.outgoing_calls("MAIL").map(call => last_as_reply([call]).header("subject"))
-      for host in Host.all {
-        edit model = models[Int(host)]
-        if model.is_overdue() and not model.is_mailed and not model.is_retired { model.mails += 1 }
-        model.is_mailed = model.is_overdue()
-        expect subjects.count(subject => subject.contains("{host}")) == model.mails
+      expect_to_match(models, since.outgoing_calls("MAIL").map(call => last_as_reply([call])))
+    }
 
-        for at, key in model.keys {
-          works = at == model.keys.size - 1 and not model.is_retired
-          expect key.get("/plan").status() == if works { 200 } else { 401 }
-        }
-      }
+    if is_hurried {
+      // A mail that a crash cut short waits for its lease, and may then be sent again as the same
+      // one.
+      scenarios.wait(30s)
+      var mails = since.outgoing_calls("MAIL").map(call => last_as_reply([call]))
+      mails.sort_by(mail => mail.header("message-id"))
+      mails.dedup_by(mail => mail.header("message-id"))
+      expect_to_match(models, mails)
     }
   })
 }
@@ -117,21 +148,29 @@ test "keys and mail agree with the model" (actions: Actions) {
   compare_with_model(actions)
 }
 
+test "mail agrees with the model, however soon a silence ends" (actions: Actions) {
+  set_time_limit(5m)
+  compare_with_model([Action.wait(1)] + actions, is_hurried: true)
+}
+
 test "keys and mail agree with the model through every kind of step" {
   set_time_limit(120s)
-  compare_with_model([
-    :wait(1),
-    :replace_key(:db1),
-    :allow(:db1, 2),
-    :send_bad_report(:db1),
-    :report(:db2),
-    :crash,
-    :wait(2),
-    :report(:db1),
-    :retire(:db1),
-    :replace_key(:db1),
-    :allow(:db1, 0),
-    :report(:db1),
-    :wait(2),
-  ])
+  compare_with_model(
+    [
+      :wait(1),
+      :replace_key(:db1),
+      :allow(:db1, 2),
+      :send_bad_report(:db1),
+      :report(:db2),
+      :crash,
+      :wait(2),
+      :report(:db1),
+      :retire(:db1),
+      :replace_key(:db1),
+      :allow(:db1, 0),
+      :report(:db1),
+      :wait(2),
+    ],
+    is_hurried: each(false, true),
+  )
 }

@@ -225,6 +225,48 @@ test "a request that's held up near a deadline takes effect when it's saved, and
   })
 }
 
+type Ending = report | longer_policy | shorter_policy | retirement
+
+test "a silence is mailed if its time runs out while what ends it is held up, and not otherwise" {
+  set_time_limit(5m)
+  (ending, lock, is_late) = (each(Ending.all), each(Lock.all), each(true, false))
+  with_server(() => {
+    (admin, since) = (signed_in_admin(), checkpoint())
+    db1 = enroll(admin, "db1", allowing(3_600))
+    move_clock(1h - if is_late { 1500ms } else { 4s })
+    status = held_up_by(lock, () => match ending {
+      :report => db1.report([]).status()
+      :longer_policy => allow(admin, db1.id, 7_200)
+      :shorter_policy => allow(admin, db1.id, 60)
+      :retirement => admin.post("/machines/{db1.id}/retire", "").status()
+    })
+
+    expect status == if ending is :report | :retirement { 204 } else { 200 }
+    expect mails_settle_at(since, if is_late or ending is :shorter_policy { 1 } else { 0 })
+    allowed = if is_late { "1h0m0s" } else { "1m0s" }
+    expect mails_about(since, db1)
+      .all(text => text.contains("added.\nIts policy allows {allowed} "))
+  })
+}
+
+test "a late report that loses a held snapshot gets both mails" {
+  with_server(() => {
+    since = checkpoint()
+    db1 = enroll(signed_in_admin(), "db1", allowing(3_600))
+    _ = db1.report([taken("a", "2027-01-01T02:00:00Z")])
+    _ = db1.agent.post("/holds", scenes.on_name("a"))
+    move_clock(1h)
+    agent = db1.agent.with_header("idempotency-key", "late")
+    for _ in 0..2 {
+      expect agent.post("/reports", `{"deleted":["a"]}`).status() == 204
+    }
+
+    expect mails_settle_at(since, 2)
+    ids = since.outgoing_calls("MAIL").map(call => last_as_reply([call]).header("message-id"))
+    expect Set.of(ids).size == 2
+  })
+}
+
 test "a mail outlasts a restart, and a relay that's down for a week" {
   with_server(() => {
     _ = enroll(signed_in_admin(), "db1")
