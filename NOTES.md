@@ -18,8 +18,8 @@
 5. Every snapshot is either listed for deletion or kept for a reason that's given.
 6. An agent reaches only its own machine's snapshots, and nothing once its key is revoked. A retired
    machine has no key, and never gets another.
-7. The admin is mailed when an agent has been silent for longer than its policy allows. So every
-   machine in use is either watched or has been mailed about.
+7. Every silence that outlasts the policy then in force is mailed to the admin, whatever ends it. So
+   every machine in use is either watched or has been mailed about.
 8. Every incremental on record has its base on record, which was saved before it and isn't newer. So
    what's saved can always be read back, and no report can lock a machine out.
 9. While a hold stands, nothing that it covers, and no base that those depend on, is on the list to
@@ -62,7 +62,11 @@
   builds on it has to be deleted by then too.
 - A chain that never starts again from a full snapshot is never thinned.
 - Only an accepted report ends a silence, and asking for a plan or placing or releasing a hold
-  doesn't. A new machine's silence counts from when it was added.
+  doesn't. A new machine's silence counts from when it was added, and time when the service was down
+  counts too.
+- A silence that ends within its allowance is never mailed. A report, a new policy or retiring counts
+  from when it's saved, and not from when it was sent. The mail gives the last report before the
+  silence, and the allowance that it outlasted.
 - Each silence is mailed once, unless a new policy allows it and it then outlasts that too. The mail
   is tried again for as long as the relay is down or refuses it, each time for the current
   `ADMIN_EMAIL`. It's sent even if the agent has since come back or been retired. After a crash it may

@@ -147,7 +147,9 @@ and mail, and its copy of the tz database.
   machine, which is the order that avoids a deadlock with a report.
 
 **Of mail:**
-- When a silence is noticed, a mail is queued. That every silence is noticed is only tested.
+- When a silence is noticed, a mail is queued. The check for one that's about to end queues a mail
+  just if the machine's watch is past due. That every silence is noticed, and that a report, a new
+  policy and retiring each make that check first, are only tested.
 - A report that deletes held snapshots queues a mail, and one that deletes none doesn't. The count for
   each hold is worked out correctly.
 - A mail is addressed to `ADMIN_EMAIL`, and doesn't count as sent until the relay has taken it. What

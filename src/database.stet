@@ -218,5 +218,16 @@ pub Migrations is db.Schema {
         """,
     ),
     db_rules.on_update("hold_is_final", "hold", "false").ignorable(),
+
+    // A request ends a watch that fell due while it waited for its locks, which now() doesn't show.
+    db_rules.on_update(
+      "watch_ends_when_due_at_commit",
+      "machine",
+      """
+        old.alert_at is null or new.alert_at is not null
+          or old.alert_at <= clock_timestamp() or new.retired_at is not null
+        """,
+    ).ignorable(),
+    db_rules.drop("watch_ends_when_due").ignorable(),
   ]
 }

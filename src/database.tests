@@ -71,7 +71,7 @@ test "the database refuses to stop watching a machine, or to watch for the wrong
     // A shorter policy makes the machine overdue, but the admin hasn't been told.
     move_clock(1h)
     expect outcome("update machine set max_silence_seconds = 60, alert_at = null")
-      == broke("watch_ends_when_due")
+      == broke("watch_ends_when_due_at_commit")
 
     // Once the admin has been told, a report or a longer policy has to start the watch again.
     move_clock(day)

@@ -2,7 +2,7 @@
 // too long. It's null once that silence has been noticed, or the machine is retired. All of these
 // times are by the database's clock, which every copy of the server shares. Read it with
 // clock_timestamp(), since now() is when the transaction began, before it waited for its locks.
-import sql
+import sql { Row }
 import server/db { Tx }
 import server/row
 import ./access { OneMachine }
@@ -17,7 +17,8 @@ pub fn start_watching(edit tx: Tx, machine: OneMachine) {
 }
 
 pub fn note_report(edit tx: Tx, machine: OneMachine) {
-  tx.must_change("update {machine.row()} set last_report_at = clock_timestamp()")
+  now = alert_if_overdue(edit tx, machine)
+  tx.must_change("update {machine.row()} set last_report_at = {now}")
   start_watching(edit tx, machine)
 }
 
@@ -27,6 +28,25 @@ pub fn note_new_policy(edit tx: Tx, machine: OneMachine) {
     update {machine.row()} set alert_at = {deadline}
     where alert_at is not null or {deadline} > clock_timestamp()
     """)
+}
+
+data Watch is Row { alert_at: Moment?, now: Moment }
+
+// A silence may end before `watch` has seen it. So once the machine is locked, call this before
+// saving a report or a policy, or retiring it. Returns the time at which that change takes effect.
+pub fn alert_if_overdue(edit tx: Tx, machine: OneMachine) -> Moment {
+  claim if succeeds {
+    any Tx.one<Watch>(_, _) returned found {
+      found is some(seen)
+        and result == seen.now
+        and (seen.alert_at is some(due) and due < seen.now) == (alerts.add called)
+    }
+  }
+
+  seen =
+    row.required(tx.one<Watch>("select alert_at, clock_timestamp() as now from {machine.row()}"))
+  if seen.alert_at is some(due) and due < seen.now { raise_alert(edit tx, machine) }
+  seen.now
 }
 
 // Runs until the server stops.
