@@ -2,7 +2,7 @@ import json
 import tasks
 import server/scenarios { Reply, day, kill, move_clock, start }
 import server/test_db
-import ./reports { Taken }
+import ./reports { Report, Taken }
 import ./scenes { enroll, signed_in_admin, taken, two_days, with_server }
 
 with scenarios
@@ -228,6 +228,41 @@ test "a report that's too long or malformed gets a code, and changes nothing" {
     // Other refusals stay as they were.
     expect refusal_in(scenarios.anonymous().post("/reports", `{`)) == "401 "
     expect refusal_in(db1.agent.post("/holds", `{`)) == "400 "
+  })
+}
+
+// A report that uses every field, and the parts of it that a test may spoil.
+const whole_report: Str =
+  `{"snapshots":[{"name":"b","taken_at":"2027-01-02T02:00:00Z","base":"a"}],"deleted":["c"]}`
+
+table Part  | text: Str {
+  all       | whole_report
+  list_name | `"snapshots"`
+  name      | `"b"`
+  time_name | `"taken_at"`
+  time      | `"2027-01-02T02:00:00Z"`
+  base      | `"a"`
+  deleted   | `["c"]`
+}
+
+data Spoiled { part: Part, value: json.Sample, cut_at: u8?, has_key: Bool }
+
+test "whatever a report is refused for, it has a code" (attempts: List<Spoiled>) {
+  set_time_limit(120s)
+  with_server(() => {
+    db1 = enroll(signed_in_admin(), "db1")
+    keyed = db1.agent.with_header("idempotency-key", "the-first-report")
+    _ = keyed.post("/reports", json.encode(Report {
+      snapshots: [taken("a", "2027-01-01T02:00:00Z")],
+    }))
+
+    for attempt in attempts.first_items(20) {
+      body = whole_report.replace(attempt.part.text, json.encode_deep(attempt.value.tree()))
+      agent = if attempt.has_key { copy keyed } else { copy db1.agent }
+      reply =
+        agent.post("/reports", body.first_bytes(attempt.cut_at.map(at => Size(at)) else body.size))
+      expect reply.status() == 204 or (reply.status() is 400 | 409 and reply.text_at("code") != "")
+    }
   })
 }
 
