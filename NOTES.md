@@ -46,6 +46,8 @@
 - A policy has to keep at least one bucket, and allows from a second to 100 years of silence.
 - A name is 1 to 255 bytes of printable text, and is compared exactly.
 - A report is taken whole or not at all. It may have 10,000 snapshots and 10,000 deletions, in 16 MiB.
+- A report with a list that's too long gets `too_many_entries` even if it's malformed too, so long as
+  it's JSON. But if the first fault that's met is an unknown field, it gets `unknown_name`.
 - A machine may have 100,000 snapshots, with no exception for a full one. If they're all one chain,
   its agent has to give up one that's kept to make room.
 - Agents have no rate limit.

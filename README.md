@@ -78,7 +78,7 @@ an agent should begin each round with a report, even `{}`.
 
 | Route | Who | |
 |-|-|-|
-| `POST /reports` | Agent | Takes `snapshots` and `deleted`, or `{}` to show that it's alive. It's safe to send again until the next report. After that it needs its first `Idempotency-Key` header, which lasts a day, even if the agent gets a new key. A refusal has a `code`, and the `field` at fault |
+| `POST /reports` | Agent | Takes `snapshots` and `deleted`, or `{}` to show that it's alive. It's safe to send again until the next report. After that it needs its first `Idempotency-Key` header, which lasts a day, even if the agent gets a new key. Its refusals are listed below |
 | `GET /plan` | Agent | What to delete, and why the rest is kept |
 | `POST /holds` | Agent | Takes a `reason`, and either `snapshot` or `taken_from`, with an optional `taken_before`. Either kind may have an `expires_at` in the future. May get 409 `unknown_snapshot` or `too_many_holds`. Sent again, it places another hold, unless it has its first `Idempotency-Key`. It then gets its first answer, or 409 if that was over 1 MiB or the hold has been released or has expired |
 | `GET /holds`, `DELETE /holds/:hold` | Agent | Lists the holds that its machine's agent placed, earliest first, or releases one |
@@ -89,6 +89,27 @@ an agent should begin each round with a report, even `{}`.
 | `POST /machines/:id/holds`, `GET /machines/:id/holds`, `DELETE /machines/:id/holds/:hold` | Admin | As for the agent, but these reach all of the machine's holds |
 | `POST /machines/:id/key` | Admin | Makes a key, and revokes the last. Ten minutes after a login, it needs `password` |
 | `POST /machines/:id/retire` | Admin | Revokes the key, stops watching for silence and stops its holds from expiring, for good |
+
+A report that's refused with 400 or 409 changes nothing, and has a `code`:
+
+| `code` | Status | `field` | Why |
+|-|-|-|-|
+| `too_many_entries` | 400 | `snapshots`, or else `deleted` | That list has over 10,000 entries, so split the report |
+| `unknown_name` | 400 | The one that's unknown | A report has no such field |
+| `malformed` | 400 | The one at fault, or none if the body as a whole can't be read | Anything else that can't be read, such as a bad name or time |
+| `bad_time` | 400 | `snapshots[n]` | It's from before 1970, or over an hour ahead |
+| `taken_and_deleted` | 400 | `snapshots[n]` | The same report deletes it |
+| `odd_key` | 400 | `idempotency-key` | That header is empty, sent twice or not ASCII |
+| `name_taken` | 409 | `snapshots[n]` | A snapshot with another time or base has its name |
+| `unknown_base` | 409 | `snapshots[n]` | Its base isn't on record, or an older snapshot in the report |
+| `older_than_base` | 409 | `snapshots[n]` | It's older than its base |
+| `still_needed` | 409 | `deleted[n]` | An incremental that isn't deleted builds on it |
+| `too_many_snapshots` | 409 | `snapshots` | The machine would have over 100,000 |
+| `key_reused` | 409 | None | Another request has used its `Idempotency-Key` |
+
+**Other refusals have no `code`,** so go by their status. They include 401 for a missing or revoked
+key, 408 for a report that's too slow to arrive, 413 for one of over 16 MiB, and a 5xx when the service
+fails or is busy. Nor has a 400 for HTTP that's too broken to be recognized as a report.
 
 NOTES.md has the finer rules.
 

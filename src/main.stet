@@ -20,6 +20,7 @@ import ./expiry
 import ./holds
 import ./machines
 import ./agent_keys
+import ./refusals
 import ./silence
 import ./snapshots
 
@@ -150,7 +151,7 @@ fn main() {
   cores.each(config.core_count(port), _ => {
     mailer = Mailer.from_settings()  // Each core needs its own.
     with Db = opened, session.Sessions = session_sql.in_db() {
-      http.serve(host, port, http_config, access.sign_in, http.json_errors, router => {
+      http.serve(host, port, http_config, access.sign_in, refusals.reply, router => {
         add_routes(edit router, mailer)
       })
     }

@@ -18,6 +18,7 @@ pub data Report { snapshots: List<Taken> = [], deleted: List<Name> = [] }
 pub Report is Json
 
 pub table Problem    | status: u16 | explanation: Literal {
+  too_many_entries   | 400         | "A list may have 10,000 entries, so split the report."
   bad_time           | 400         | "That's before 1970, or over an hour from now."
   taken_and_deleted  | 400         | "The report lists that snapshot as both taken and deleted."
   name_taken         | 409         | "A snapshot with another time or base has that name."

@@ -12,7 +12,8 @@ import ./history { History, Snapshot }
 import ./holds
 import ./names { Name }
 import ./policy { Policy }
-import ./reports { Refusal, Report }
+import ./refusals
+import ./reports { Report }
 import ./retention { Plan }
 import ./silence
 
@@ -23,7 +24,10 @@ pub fn add_routes(edit router: http.Router<Text>) {
   router.with(room_for_full_machine, slow => {
     slow.read("GET /machines/:id/plan", show_any_plan)
     slow.with(http.Options { caller_kinds: ["device"], max_body: 16 << 20 }, agents => {
-      agents.change("POST /reports", save_report)
+      agents.with_errors(
+        refusals.name_long_list,
+        group => group.change("POST /reports", save_report),
+      )
       agents.read("GET /plan", show_own_plan)
     })
   })
@@ -66,7 +70,7 @@ fn save_report(agent: Agent, edit tx: Tx, report: Report) {
   machine = access.lock_own_machine(edit tx, agent)
   expiry.drop_expired_holds(edit tx, machine)
   known = read_history(edit tx, machine)
-  added = report.check(known, Clock.now()) catch refusal { fail explain(refusal) }
+  added = report.check(known, Clock.now()) catch refusal { fail refusals.explain(refusal) }
   save_changes(edit tx, machine, added, report.deleted)
   holds.note_deletions(edit tx, machine, known, report.deleted)
   silence.note_report(edit tx, machine)
@@ -87,14 +91,6 @@ fn save_changes(edit tx: Tx, machine: OneMachine, added: [Snapshot], deleted: [N
   rows = added.map(snapshot => NewRow { machine_id: machine.id, snapshot })
   _ = tx.insert_all(machine.writable_snapshots(), rows)
   tx.execute("delete from {machine.writable_snapshots()} where name = any({deleted})")
-}
-
-fn explain(refusal: Refusal) -> error.Error {
-  problem = refusal.problem
-  error.with_field(
-    error.new(problem.status, "{problem.explanation}", code: "{problem}"),
-    refusal.field,
-  )
 }
 
 fn show_own_plan(agent: Agent) -> Plan {

@@ -105,7 +105,9 @@ def test_a_full_machine(admin):
     # JSON doubles each quote, so these names make the largest requests and replies.
     names = [str(n).rjust(255, '"') for n in range(MAX_PER_MACHINE)]
     chain = [snapshot(name, n, names[n - 1] if n else None) for n, name in enumerate(names)]
-    call("POST", "/reports", key, {"snapshots": chain[:MAX_PER_REPORT + 1]}, expected=400)
+    for field, too_many in [("snapshots", chain[:MAX_PER_REPORT + 1]), ("deleted", [0] * 5_000_000)]:
+        refusal = call("POST", "/reports", key, {field: too_many}, expected=400)
+        assert (refusal["code"], refusal["field"]) == ("too_many_entries", field), refusal
     for batch in in_batches(chain):
         call("POST", "/reports", key, {"snapshots": batch})
     unknown = [name[::-1] for name in names[:MAX_PER_REPORT]]
