@@ -77,6 +77,29 @@ test "a span may have any times" {
   })
 }
 
+test "a hold is refused if one of its times is outside the years 0000 to 9999 in UTC" {
+  with_example((admin, db1) => {
+    (too_early, too_late) = ("0000-01-01T00:00:00+01:00", "9999-12-31T23:59:59-05:00")
+    for (caller, path) in [(copy db1.agent, Text("/holds")), (copy admin, db1.holds_path())] {
+      for far in [too_early, too_late] {
+        for field in ["expires_at", "taken_before", "taken_from"] {
+          var body = json.object().put("reason", "audit").put(field, far)
+          if field != "taken_from" { body = body.put("taken_from", "2027-01-01T00:00:00Z") }
+          refused = caller.post(path, body.finish())
+          expect refused.status() == 400 and refused.text_at("field") == field
+        }
+      }
+    }
+
+    expect db1.holds(admin) == []
+    widest =
+      `{"reason":"audit","taken_from":"0000-01-01T00:00:00Z","expires_at":"9999-12-31T23:59:59Z"}`
+    placed = admin.post(db1.holds_path(), widest)
+    expect placed.status() == 201 and placed.text_at("taken_from") == "0000-01-01T00:00:00.000Z"
+    expect placed.text_at("expires_at") == "9999-12-31T23:59:59.000Z"
+  })
+}
+
 test "a hold needs a reason, and either a name on record or a span" {
   with_example((admin, db1) => {
     unknown = admin.post(db1.holds_path(), on_name("zz"))
