@@ -3,6 +3,7 @@ import error
 import format { Flat }
 import json { Json }
 import sql { Row }
+import time
 import server/db { Tx }
 import server/http { Created }
 import server/row
@@ -97,10 +98,19 @@ fn release_as_agent(agent: Agent, edit tx: Tx, hold: Id<Holds>) {
   release(edit tx, machine, :agent, hold)
 }
 
+// True if the time, if there is one, can be written in RFC 3339, in UTC, and read again unchanged.
+spec fn reads_back(given: Moment?) -> Bool {
+  if given is some(moment) { time.parse(time.format(moment)) == some(moment) } else { true }
+}
+
 // The machine is locked, so its holds' ids are in the order that they were placed.
 fn place(edit tx: Tx, machine: OneMachine, holder: Holder, new: NewHold) -> Placed {
   claim if succeeds and new.expires_at is some(end) {
     any Tx.one<Moment>(_, _) returned found { found is some(now) and now < end }
+  }
+
+  claim if succeeds {
+    reads_back(new.taken_from) and reads_back(new.taken_before) and reads_back(new.expires_at)
   }
 
   now = row.required(tx.one<Moment>("select clock_timestamp()"))
