@@ -87,6 +87,8 @@
   it's deleted and reported again, but never for another that reuses the name.
 - A span covers what was taken at or after its start and before its end, if it has one, whenever
   that's reported. Its times may be in the future, or before 1970.
+- A new hold gets 400, with the `field`, if any of its times is outside the years 0000 to 9999 in UTC.
+  One that an older build placed with such a time stands, and is shown as it was.
 - A machine may have 100 holds by the admin and 100 by its agent. Releasing one makes room.
 - Holds use up no bucket, and don't change which snapshot a bucket keeps. Placing or releasing one
   applies at once.

@@ -142,6 +142,7 @@ and mail, and its copy of the tz database.
 - It rescues just the snapshots that are on the list to delete without it, and not with it. That the
   answer has those names, and the right count in `covers`, is only tested.
 - It's only placed if its `expires_at`, if any, is in the future by the database's clock.
+- It's only placed if each time that was asked for can be written in RFC 3339, in UTC, and read back.
 - Expired holds are only dropped from the plan by a report, a new policy, or placing or releasing a
   hold. A report always drops them before it works out what the holds lost. Which holds count as
   expired is only tested.

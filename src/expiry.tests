@@ -53,11 +53,11 @@ test "a hold shows when it expires, and can be released before then" {
   })
 }
 
-test "a hold may expire at any time in the future, and null means never" {
+test "a hold may expire at any time up to the end of 9999, and null means never" {
   with_machine((admin, db1) => {
     for at, (sent, shown) in [
       ("2099-01-01T03:00:00.000001+01:00", "2099-01-01T02:00:00.000001Z"),
-      ("9999-12-31T23:59:59.999999-23:59", "+010000-01-01T23:58:59.999999Z"),
+      ("9999-12-31T00:00:59.999999-23:59", "9999-12-31T23:59:59.999999Z"),
     ] {
       placed = db1.agent.post("/holds", until(sent, on_span("2027-01-01T00:00:00Z")))
       expect placed.text_at("expires_at") == shown

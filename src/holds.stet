@@ -34,12 +34,18 @@ pub fn add_routes(edit router: http.Router<Text>) {
   })
 }
 
+const year_0 = Moment.from_seconds(-62_167_219_200)
+const year_10000 = Moment.from_seconds(253_402_300_800)
+
+// A hold's times are shown in UTC, where RFC 3339 only has four digits for the year.
+type NewTime = Moment where year_0 <= it < year_10000, "must be in the years 0000 to 9999, in UTC"
+
 data NewHold is Json {
   reason: Name,
   snapshot: Name?,
-  taken_from: Moment?,
-  taken_before: Moment?,
-  expires_at: Moment?,
+  taken_from: NewTime?,
+  taken_before: NewTime?,
+  expires_at: NewTime?,
 }
   where (snapshot is none) != (taken_from is none), "must have either snapshot or taken_from",
     if taken_before is some(end) { taken_from is some(start) and start < end } else { true },

@@ -1,6 +1,7 @@
 import tasks
 import time
 import server/scenarios { checkpoint, kill, move_clock, start }
+import server/test_db
 import ./scenes {
   TestMachine, agent_with_key, held_up_by, ids_and_counts, enroll, on_name, on_span,
   signed_in_admin, taken, two_days, with_example, with_server,
@@ -55,7 +56,7 @@ test "a hold on a span has its start, not its end, and what's reported later" {
   })
 }
 
-test "a span may have any times" {
+test "a span may have any times from the year 0000 to 9999" {
   with_example((admin, db1) => {
     for (from, before, covers) in [
       ("0000-01-01T00:00:00.000Z", "1969-12-31T23:59:59.999999Z", 0),
@@ -67,21 +68,39 @@ test "a span may have any times" {
       expect placed.text_at("taken_from") == from and placed.text_at("taken_before") == before
     }
 
-    // In UTC, these fall outside the years 0 to 9999. They still have to read back.
-    widest = on_span("0000-01-01T00:00:00+23:59", "9999-12-31T23:59:59.999999-23:59")
-    expect admin.post(db1.holds_path(), widest).int_at("covers") == 6
-    listed = admin.get(db1.holds_path())
-    expect listed.text_at("holds.3.taken_from") == "-000001-12-31T00:01:00.000Z"
-    expect listed.text_at("holds.3.taken_before") == "+010000-01-01T23:58:59.999999Z"
     expect db1.to_delete() == ""
+  })
+}
+
+test "a hold that an older build placed with times outside the years 0000 to 9999 still stands" {
+  with_example((admin, db1) => {
+    with db.Pool = db.new_pool(), db.Db = test_db.of_scene() {
+      db.transaction(tx => tx.execute("""
+        insert into hold (machine_id, placed_by, reason, taken_from, taken_before, expires_at)
+        values ({db1.id}, 'admin', 'audit', '0002-12-31 00:01Z BC', '10000-01-01 23:58:59.999999Z',
+          '10000-01-01 04:59:59Z')
+        """))
+    }
+
+    listed = admin.get(db1.holds_path())
+    expect listed.text_at("holds.0.taken_from") == "-000001-12-31T00:01:00.000Z"
+    expect listed.text_at("holds.0.taken_before") == "+010000-01-01T23:58:59.999999Z"
+    expect listed.text_at("holds.0.expires_at") == "+010000-01-01T04:59:59.000Z"
+    expect listed.int_at("holds.0.covers") == 6
+    expect db1.report([]).status() == 204 and db1.to_delete() == ""
+    expect admin.delete("{db1.holds_path()}/{listed.int_at("holds.0.id")}").status() == 204
   })
 }
 
 test "a hold is refused if one of its times is outside the years 0000 to 9999 in UTC" {
   with_example((admin, db1) => {
-    (too_early, too_late) = ("0000-01-01T00:00:00+01:00", "9999-12-31T23:59:59-05:00")
     for (caller, path) in [(copy db1.agent, Text("/holds")), (copy admin, db1.holds_path())] {
-      for far in [too_early, too_late] {
+      for far in [
+        "0000-01-01T00:00:00+01:00",
+        "0000-01-01T00:00:59.999999+00:01",
+        "9999-12-31T23:59:00-00:01",
+        "9999-12-31T23:59:59-05:00",
+      ] {
         for field in ["expires_at", "taken_before", "taken_from"] {
           var body = json.object().put("reason", "audit").put(field, far)
           if field != "taken_from" { body = body.put("taken_from", "2027-01-01T00:00:00Z") }
