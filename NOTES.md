@@ -1,11 +1,7 @@
 # Notes
 
 ## Open questions about the spec
-- **Should a hold's expiry change the plan with no report in between?** An expired hold is to be in no
-  plan, but SPEC.md and rule 4 say that asking twice gives the same list. Rule 4 wins for now, so the
-  plan lets go at the machine's next report, new policy, or placed or released hold. An agent that
-  reports before it asks, even `{}`, sees no difference. One that only asks frees nothing, and its
-  plan names a hold that's no longer listed. If the machine is retired first, its plan stays that way.
+None.
 
 ## Rules that must always hold
 1. The newest snapshot of each daily, weekly and monthly bucket that the policy keeps survives, and
@@ -97,8 +93,10 @@
   when the hold is placed or listed. A plan and a mail, which only refer to a hold, leave it out.
 - From its `expires_at` on, a hold counts as released, even if the service was down then. It isn't
   listed, doesn't count toward the 100, loses no snapshots and gets 404 if it's released. Nobody is
-  mailed. Only the plan waits, as the question above says, and a request that's refused or replayed
-  doesn't end that wait.
+  mailed.
+- To keep rule 4, a plan only lets go of an expired hold at the machine's next report, new policy, or
+  placed or released hold, and never if it's retired first. Until then it names a hold that's no longer
+  listed. A request that's refused or replayed doesn't end that wait.
 - Expiry goes by the database's clock. A request that waits for its machine counts from when it gets
   its turn.
 - The admin may release any hold. An agent lists and releases those that its machine's agent placed,
