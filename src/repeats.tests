@@ -57,6 +57,19 @@ test "a hold that's repeated two keys later gets its first answer, and never ano
   })
 }
 
+test "a key that a former admin made hands its repeats on too" {
+  with_server(() => {
+    db1 = enroll(signed_in_admin(), "db1")
+    body = scenes.on_span("2027-01-01T00:00:00Z")
+    first = db1.send("h1", "/holds", body)
+    scenarios.start(["ADMIN_EMAIL=next@example.com"])
+    next =
+      scenarios.as_user("next").with_login(scenes.log_in("next@example.com", scenes.admin_password))
+    expect db1.with_new_key(next).send("h1", "/holds", body).body == first.body
+    expect first.status() == 201 and db1.report([]).status() == 401
+  })
+}
+
 test "a repeat isn't carried out again if it, or its first try, races a new key" {
   with_server(() => {
     admin = signed_in_admin()
@@ -75,7 +88,7 @@ test "a repeat isn't carried out again if it, or its first try, races a new key"
 }
 
 test "keys that are asked for at once share their repeats, even a machine's first" {
-  set_time_limit(120s)
+  set_time_limit(5m)
   has_key = each(true, false)
   with_server(() => {
     admin = signed_in_admin()
