@@ -59,9 +59,9 @@ None.
 - An agent may report the deletion of a snapshot that the plan keeps, as when it's lost. But all that
   builds on it has to be deleted by then too.
 - A chain that never starts again from a full snapshot is never thinned.
-- Only an accepted report ends a silence, and asking for a plan or placing or releasing a hold
-  doesn't. A new machine's silence counts from when it was added, and time when the service was down
-  counts too.
+- An agent only ends its silence by a report that's accepted, and not by asking for a plan or placing
+  or releasing a hold. A new machine's silence counts from when it was added, and time when the
+  service was down counts too.
 - A silence that ends within its allowance is never mailed. A report, a new policy or retiring counts
   from when it's saved, and not from when it was sent. The mail gives the last report before the
   silence, and the allowance that it outlasted.

@@ -191,7 +191,7 @@ Each time that snapshots are read, the server checks that their names are unique
 newer than what builds on it.
 
 ### Only tested
-- What the SQL statements do, reading and writing JSON, and which error a refused report gets.
+- What the SQL statements do, reading and writing JSON, and which error and `code` a refused report gets.
 - Time zones' offsets.
 - Which requests for a hold are refused, the limit of 100, that a retired machine's holds don't
   change, and that a hold doesn't end a silence.
@@ -208,6 +208,6 @@ newer than what builds on it.
 - That a request that's sent again with its `Idempotency-Key` isn't carried out twice, under any of
   its machine's keys.
 
-The tests include plain models of the plan, of keys and silence and of expiry, races, crashes and
-outages, a scene that's played with and without a secret, and two real copies of the server with 64
-agents at once and a machine at its limits of snapshots and holds.
+The tests include plain models of the plan, of keys and silence, of expiry and of the admin's account,
+races, crashes and outages, scenes that are played with and without a secret or a new key, and two
+real copies of the server with 64 agents at once and a machine at its limits of snapshots and holds.
