@@ -102,8 +102,8 @@ claim never uses expiry.drop_expired_holds except [
   holds.release,
 ]
 
-// Keys are only made by `issue_key`, whose claims say when. Revoking one with no replacement forgets
-// the agent's Idempotency-Keys, so only retiring may.
+// Keys are only made by `issue_key`, whose claims say when. Revoking one with no replacement
+// forgets the agent's Idempotency-Keys, so only retiring may.
 claim never uses api_keys_sql.add except [agent_keys.issue_key]
 claim never uses api_keys_sql.revoke_device_keys except [machines.retire]
 
