@@ -12,21 +12,19 @@ None.
 4. Asking twice gives the same list, unless in between there was a report, a new policy, or a
    request that placed or released a hold.
 5. Every snapshot is either listed for deletion or kept for a reason that's given.
-6. An agent reaches only its own machine's snapshots, and nothing once its key is revoked. A retired
-   machine has no key, and never gets another.
+6. An agent reaches only its own machine's snapshots and holds, and nothing once its key is revoked.
+   It can't release the admin's holds or read their reasons. A retired machine has no key, and never
+   gets another.
 7. Every silence that outlasts the policy then in force is mailed to the admin, whatever ends it. So
    every machine in use is either watched or has been mailed about.
 8. Every incremental on record has its base on record, which was saved before it and isn't newer. So
    what's saved can always be read back, and no report can lock a machine out.
-9. While a hold stands, nothing that it covers, and no base that those depend on, is on the list to
-   delete. A hold never puts a snapshot on that list.
-10. An agent can't release the admin's holds or read their reasons, or reach another machine's.
-11. Until its `expires_at`, a hold protects all that it covers, and their bases, unless someone
-    releases it.
-12. A hold without `expires_at` never ends by itself.
-13. Within its day, a request that an agent repeats with its `Idempotency-Key` is never carried out
+9. A hold stands until someone releases it or its `expires_at` comes, so one without that never ends
+   by itself. While it stands, nothing that it covers, and no base that those depend on, is on the
+   list to delete. A hold never puts a snapshot on that list.
+10. Within its day, a request that an agent repeats with its `Idempotency-Key` is never carried out
     twice, whichever of its machine's keys it uses.
-14. An admin who has been shut out never gets back in by an old session, or by an old password that
+11. An admin who has been shut out never gets back in by an old session, or by an old password that
     hasn't been set again.
 
 ## Other rules
