@@ -1,19 +1,13 @@
 // The mail about held snapshots that were lost. silence.tests has the other.
 import tasks
-import server/scenarios {
-  Checkpoint, becomes_true, checkpoint, day, kill, last_as_reply, move_clock, set_peer, start,
+import server/scenarios { checkpoint, kill, move_clock, set_peer, start }
+import ./mailbox {
+  admin_is_mailed_within, distinct_mails, last_mail, mailed_losses, mails_settle_at, pass_a_week,
+  refuse_next_try,
 }
-import ./scenes {
-  admin_email, enroll, held_up_by, mails_settle_at, on_name, on_span, taken, two_days, with_example,
-}
+import ./scenes { enroll, held_up_by, on_name, on_span, taken, with_example }
 
 with scenarios
-
-// Returns what the latest mail says about each hold.
-fn mailed_losses(since: Checkpoint) -> List<Text> {
-  lines = last_as_reply(since.outgoing_calls("MAIL")).body.lines()
-  lines.filter(line => line.starts_with("Hold ")).map(line => Text(line))
-}
 
 test "a report that deletes held snapshots is taken, and mailed once" {
   with_example((admin, db1) => {
@@ -26,7 +20,7 @@ test "a report that deletes held snapshots is taken, and mailed once" {
 
     expect db1.report([], ["d", "f"]).status() == 204
     expect mails_settle_at(since, 1)
-    sent = last_as_reply(since.outgoing_calls("MAIL"))
+    sent = last_mail(since)
     expect sent.header("subject") == "Held snapshots on db1 were deleted"
     expect sent.contains("on db1 (machine {db1.id})")
     expect mailed_losses(since) == [
@@ -80,18 +74,8 @@ test "the mail outlasts an outage, refusals, a restart, and the hold and its mac
     expect db1.report([], ["d"]).status() == 204
     expect admin.delete("{db1.holds_path()}/{id}").status() == 204
     expect admin.post("/machines/{db1.id}/retire", "").status() == 204
-    for _ in 0..7 {
-      move_clock(day)
-      scenarios.wait(5s)
-    }
-
-    for code in [451, 550, 552, 554] {
-      set_peer("smtp", :status(code))
-      this_try = checkpoint()
-      move_clock(day)
-      expect becomes_true(2m, () => not this_try.outgoing_calls("RCPT").is_empty())
-      scenarios.wait(1s)
-    }
+    pass_a_week()
+    for code in [451, 550, 552, 554] { refuse_next_try(code) }
 
     kill()
     set_peer("smtp", :ok)
@@ -118,11 +102,7 @@ test "the admin is mailed just if the deletion was saved, whatever fails" {
       expect db1.report([], ["d"]).status() == 204
     }
 
-    expect becomes_true(20m, () => not since.outgoing_calls("MAIL {admin_email}").is_empty())
-
-    // A mail may be sent twice, but as the same message, which a mailbox shows once.
-    ids = since.outgoing_calls("MAIL").map(call => last_as_reply([call]).header("message-id"))
-    expect Set.of(ids).size == 1
+    expect admin_is_mailed_within(since, 20m) and distinct_mails(since).size == 1
   })
 }
 

@@ -2,12 +2,13 @@
 import json
 import tasks
 import time
-import server/scenarios { TestClient, checkpoint, day, kill, last_as_reply, move_clock, start }
+import server/scenarios { TestClient, checkpoint, day, kill, move_clock, start }
 import server/test_db
+import ./mailbox { mailed_losses, mails_settle_at }
 import ./policy { Policy }
 import ./scenes {
-  TestMachine, enroll, held_up_by, ids_and_counts, mails_settle_at, on_name, on_span,
-  signed_in_admin, taken, two_days, with_server,
+  TestMachine, enroll, held_up_by, ids_and_counts, on_name, on_span, signed_in_admin, taken,
+  two_days, with_server,
 }
 
 with scenarios
@@ -131,9 +132,7 @@ test "what another hold keeps is still kept, and only that hold loses it" {
     scenarios.wait(6s)
     expect db1.report([], ["b", "c"]).status() == 204
     expect mails_settle_at(since, 1)
-    lines = last_as_reply(since.outgoing_calls("MAIL")).body.lines()
-    expect lines.filter(line => line.starts_with("Hold "))
-      == ["Hold {endless} lost 1 snapshot. Its reason: audit"]
+    expect mailed_losses(since) == ["Hold {endless} lost 1 snapshot. Its reason: audit"]
     expect db1.to_delete() == "d a"
   })
 }

@@ -1,7 +1,8 @@
 // Compares the server with a plain model of keys, retirement and silence.
 import json
 import time
-import server/scenarios { Reply, TestClient, checkpoint, kill, last_as_reply, move_clock, start }
+import server/scenarios { Reply, TestClient, checkpoint, kill, move_clock, start }
+import ./mailbox
 import ./policy { Policy }
 import ./scenes { admin_password, agent_with_key, enroll, signed_in_admin, two_days, with_server }
 
@@ -128,17 +129,14 @@ fn compare_with_model(actions: [Action], is_hurried: Bool = false) {
       for host in Host.all { models[Int(host)].note_silence(host) }
       if is_hurried { continue }
       scenarios.wait(2s)
-      expect_to_match(models, since.outgoing_calls("MAIL").map(call => last_as_reply([call])))
+      expect_to_match(models, mailbox.mails(since))
     }
 
     if is_hurried {
       // A mail that a crash cut short waits for its lease, and may then be sent again as the same
       // one.
       scenarios.wait(30s)
-      var mails = since.outgoing_calls("MAIL").map(call => last_as_reply([call]))
-      mails.sort_by(mail => mail.header("message-id"))
-      mails.dedup_by(mail => mail.header("message-id"))
-      expect_to_match(models, mails)
+      expect_to_match(models, mailbox.distinct_mails(since))
     }
   })
 }

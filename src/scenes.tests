@@ -3,10 +3,8 @@
 import json
 import tasks
 import time
-import server/db { Schema }
-import server/scenarios {
-  Checkpoint, Reply, TestClient, anonymous, as_user, becomes_true, consistently,
-}
+import server/db
+import server/scenarios { Reply, TestClient, anonymous, as_user }
 import server/test_db
 import ./database
 import ./main
@@ -131,12 +129,6 @@ pub fn with_example(scene: fn(TestClient, TestMachine)) {
     expect db1.to_delete() == "d c b a"
     scene(admin, db1)
   })
-}
-
-// True if the admin has had this many mails within a few seconds, and then gets no more.
-pub fn mails_settle_at(since: Checkpoint, count: Int) -> Bool {
-  becomes_true(5s, () => since.outgoing_calls("MAIL {admin_email}").size == count)
-    and consistently(5s, () => since.outgoing_calls("MAIL").size == count)
 }
 
 // A write waits for its caller's row, and then for its machine's.

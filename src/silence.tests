@@ -3,13 +3,15 @@ import sim
 import tasks
 import time
 import server/scenarios {
-  Checkpoint, TestClient, becomes_true, checkpoint, consistently, day, kill, last_as_reply,
-  move_clock, set_peer, start,
+  TestClient, becomes_true, checkpoint, day, kill, move_clock, set_peer, start,
+}
+import ./mailbox {
+  admin_is_mailed_within, count_mails_to, distinct_mails, last_mail, mails, mails_about,
+  mails_settle_at, pass_a_week, refuse_next_try,
 }
 import ./policy { Policy, SilenceSeconds }
 import ./scenes {
-  Lock, TestMachine, admin_email, enroll, held_up_by, mails_settle_at, signed_in_admin, taken,
-  two_days, with_server,
+  Lock, TestMachine, enroll, held_up_by, signed_in_admin, taken, two_days, with_server,
 }
 
 with scenarios
@@ -34,7 +36,7 @@ test "each silence is mailed once, and not before its time" {
     move_clock(7s)
     expect mails_settle_at(since, 1)
 
-    sent = last_as_reply(since.outgoing_calls("MAIL"))
+    sent = last_mail(since)
     expect sent.header("subject") == "The backup agent on db1 is silent"
     expect sent.contains(admin.get("/machines/{db1.id}").text_at("last_report_at"))
     expect sent.contains("allows 1h0m0s of silence")
@@ -56,7 +58,7 @@ test "an agent is silent if it only asks, or its reports are refused" {
     expect db1.report([taken("inc", "2027-03-01T02:00:00Z", "unknown")]).status() == 409
     move_clock(30m)
     expect mails_settle_at(since, 1)
-    expect last_as_reply(since.outgoing_calls("MAIL")).contains("since the machine was added")
+    expect last_mail(since).contains("since the machine was added")
   })
 }
 
@@ -93,13 +95,6 @@ test "a new policy moves the deadline, and doesn't repeat a mail" {
   })
 }
 
-// Returns the text of each mail about a machine, oldest first.
-fn mails_about(since: Checkpoint, machine: TestMachine) -> List<Text> {
-  since.outgoing_calls("MAIL")
-    .map(call => last_as_reply([call]).body)
-    .filter(text => text.contains("(machine {machine.id})"))
-}
-
 // Adds machines that allow 5 seconds, has them all report, and stops the service for 10 seconds.
 // Returns each with the time of its report.
 fn silent_across_a_stop(admin: TestClient, count: Size) -> List<(TestMachine, Text)> {
@@ -123,8 +118,8 @@ test "a silence across a stop is mailed, though its agent reports as soon as it 
     expect tasks.map(silent, ((machine, _)) => machine.report([]).status()).all(got => got == 204)
     scenarios.wait(3s)
     for (machine, last_report_at) in silent {
-      mails = mails_about(since, machine)
-      expect mails.size == 1 and mails[0].contains("its last report, at {last_report_at}.")
+      sent = mails_about(since, machine)
+      expect sent.size == 1 and sent[0].contains("its last report, at {last_report_at}.")
     }
   })
 }
@@ -144,8 +139,8 @@ test "a silence across a stop is mailed, though a new policy or retiring ends it
 
     scenarios.wait(3s)
     for machine in silent {
-      mails = mails_about(since, machine)
-      expect mails.size == 1 and mails[0].contains("allows 5s of silence")
+      sent = mails_about(since, machine)
+      expect sent.size == 1 and sent[0].contains("allows 5s of silence")
     }
 
     punctual = enroll(admin, "punctual", allowing(5))
@@ -166,7 +161,7 @@ test "a retired machine isn't watched" {
     _ = admin.post("/machines/{db1.id}/retire", "")
     expect allow(admin, db1.id, 60) == 409
     move_clock(day * 2)
-    expect mails_settle_at(since, 1) and last_as_reply(since.outgoing_calls("MAIL")).contains("db2")
+    expect mails_settle_at(since, 1) and last_mail(since).contains("db2")
   })
 }
 
@@ -185,7 +180,7 @@ test "a report or a new policy that comes as a silence is noticed leaves the mac
 
     expect status == if is_report { 204 } else { 200 }
     scenarios.wait(5s)
-    early = since.outgoing_calls("MAIL").size
+    early = mails(since).size
     expect early <= 1
     move_clock(1h - 1m)
     expect mails_settle_at(since, early)
@@ -261,9 +256,7 @@ test "a late report that loses a held snapshot gets both mails" {
       expect agent.post("/reports", `{"deleted":["a"]}`).status() == 204
     }
 
-    expect mails_settle_at(since, 2)
-    ids = since.outgoing_calls("MAIL").map(call => last_as_reply([call]).header("message-id"))
-    expect Set.of(ids).size == 2
+    expect mails_settle_at(since, 2) and distinct_mails(since).size == 2
   })
 }
 
@@ -271,11 +264,7 @@ test "a mail outlasts a restart, and a relay that's down for a week" {
   with_server(() => {
     _ = enroll(signed_in_admin(), "db1")
     set_peer("smtp", :down)
-    for _ in 0..7 {
-      move_clock(day)
-      scenarios.wait(5s)
-    }
-
+    pass_a_week()
     kill()
     set_peer("smtp", :ok)
     since = checkpoint()
@@ -289,16 +278,13 @@ test "a mail that bounced off a mistyped address is sent once that's corrected" 
   with_server(() => {
     since = checkpoint()
     _ = enroll(signed_in_admin(), "db1")
-    set_peer("smtp", :status(550))
-    move_clock(day)
-    expect becomes_true(5s, () => not since.outgoing_calls("RCPT").is_empty())
-    scenarios.wait(1s)
+    refuse_next_try(550, soon: 5s)
 
     kill()
     set_peer("smtp", :ok)
     start(["ADMIN_EMAIL=corrected@example.com"])
     move_clock(1h)
-    expect becomes_true(5s, () => since.outgoing_calls("MAIL corrected@example.com").size == 1)
+    expect becomes_true(5s, () => count_mails_to(since, "corrected@example.com") == 1)
   })
 }
 
@@ -310,16 +296,12 @@ test "a mail outlasts every kind of refusal" {
     for code in [
       421, 450, 451, 452, 455, 500, 501, 503, 521, 530, 535, 550, 551, 552, 553, 554, 556,
     ] {
-      set_peer("smtp", :status(code))
-      this_try = checkpoint()
-      move_clock(day)
-      expect becomes_true(2m, () => not this_try.outgoing_calls("RCPT").is_empty())
-      scenarios.wait(1s)
+      refuse_next_try(code)
     }
 
     set_peer("smtp", :ok)
     move_clock(1h)
-    expect becomes_true(2m, () => not since.outgoing_calls("MAIL").is_empty())
+    expect admin_is_mailed_within(since, 2m)
     move_clock(1h)
     expect mails_settle_at(since, 1)
   })
@@ -335,11 +317,7 @@ test "the admin is mailed whatever fails as the silence is noticed" {
       scenarios.wait(2s)
     })
 
-    expect becomes_true(20m, () => not since.outgoing_calls("MAIL {admin_email}").is_empty())
-
-    // A mail may be sent twice, but as the same message, which a mailbox shows once.
-    ids = since.outgoing_calls("MAIL").map(call => last_as_reply([call]).header("message-id"))
-    expect Set.of(ids).size == 1
+    expect admin_is_mailed_within(since, 20m) and distinct_mails(since).size == 1
   })
 }
 
@@ -359,6 +337,6 @@ test "the admin is mailed if the database drops its connections during a restart
       scenarios.wait(2s)
     })
 
-    expect becomes_true(20m, () => not since.outgoing_calls("MAIL {admin_email}").is_empty())
+    expect admin_is_mailed_within(since, 20m)
   })
 }
