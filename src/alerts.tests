@@ -1,6 +1,7 @@
 // The mail about held snapshots that were lost. silence.tests has the other.
 import tasks
 import server/scenarios { checkpoint, kill, move_clock, set_peer, start }
+import ./access { Holder }
 import ./mailbox {
   admin_is_mailed_within, distinct_mails, last_mail, mailed_losses, mails_settle_at, pass_a_week,
   refuse_next_try,
@@ -14,7 +15,7 @@ test "a report that deletes held snapshots is taken, and mailed once" {
     since = checkpoint()
     _ = db1.report([taken("g", "2027-01-03T01:00:00Z")])
     own = db1.agent.post("/holds", on_name("d", reason: "upgrade")).int_at("id")
-    admins = admin.post(db1.holds_path(), on_span("2027-01-04T14:00:00Z")).int_at("id")
+    admins = db1.hold(admin, on_span("2027-01-04T14:00:00Z"))
     expect db1.report([], ["e"]).text_at("code") == "still_needed"
     expect mails_settle_at(since, 0)
 
@@ -49,7 +50,7 @@ test "a lost snapshot counts once for each hold that covered it, and no other is
       on_name("f"),
       on_span("2027-01-02T00:00:00Z", "2027-01-04T00:00:00Z"),
       on_name("c"),
-    ].map(body => admin.post(db1.holds_path(), body).int_at("id"))
+    ].map(body => db1.hold(admin, body))
 
     _ = admin.delete("{db1.holds_path()}/{ids[3]}")
     _ = enroll(admin, "db2").agent.post("/holds", on_span("2027-01-01T00:00:00Z"))
@@ -69,7 +70,7 @@ test "the mail outlasts an outage, refusals, a restart, and the hold and its mac
   set_time_limit(120s)
   with_example((admin, db1) => {
     since = checkpoint()
-    id = admin.post(db1.holds_path(), on_name("d")).int_at("id")
+    id = db1.hold(admin, on_name("d"))
     set_peer("smtp", :down)
     expect db1.report([], ["d"]).status() == 204
     expect admin.delete("{db1.holds_path()}/{id}").status() == 204
@@ -108,22 +109,16 @@ test "the admin is mailed just if the deletion was saved, whatever fails" {
 
 test "a snapshot that's held and deleted at once is either unknown to the hold, or mailed" {
   set_time_limit(120s)
-  is_admin = each(true, false)
+  who = each(Holder.all)
   report_after = each(0ms, 500ms, 1s)
   with_example((admin, db1) => {
     since = checkpoint()
-    (holder, path) = if is_admin {
-      (copy admin, db1.holds_path())
-    } else {
-      (copy db1.agent, Text("/holds"))
-    }
-
     (placed, deleted) = held_up_by(
       :machines,
       () => tasks.all(
         () => {
           scenarios.wait(500ms)
-          holder.post(path, on_name("d"))
+          db1.holder(who, admin).place(on_name("d"))
         },
         () => {
           scenarios.wait(report_after)

@@ -4,6 +4,7 @@ import tasks
 import time
 import server/scenarios { TestClient, checkpoint, day, kill, move_clock, start }
 import server/test_db
+import ./access { Holder }
 import ./mailbox { mailed_losses, mails_settle_at }
 import ./policy { Policy }
 import ./scenes {
@@ -73,7 +74,7 @@ test "a hold may expire at any time up to the end of 9999, and null means never"
 
 test "an expiry has to be a date and time in the future" {
   with_machine((admin, db1) => {
-    for (caller, path) in [(copy db1.agent, Text("/holds")), (copy admin, db1.holds_path())] {
+    for holder in db1.both_holders(admin) {
       for body in [
         lasting(0s - 1m, on_name("b")),
         lasting(0s, on_span("2027-01-01T00:00:00Z")),
@@ -82,32 +83,23 @@ test "an expiry has to be a date and time in the future" {
         until("2099-01-01T00:00:00", on_name("b")),
         with_expiry(on_name("b"), "3600"),
       ] {
-        refused = caller.post(path, body)
+        refused = holder.place(body)
         expect refused.status() == 400 and refused.text_at("field") == "expires_at"
       }
 
       // This one's time passes while it waits for its machine.
       late = lasting(1s, on_name("b"))
-      expect held_up_by(:machines, () => caller.post(path, late)).text_at("field") == "expires_at"
+      expect held_up_by(:machines, () => holder.place(late)).text_at("field") == "expires_at"
     }
 
     expect db1.holds(admin) == [] and db1.to_delete() == "c b a"
   })
 }
 
-// Has the admin place a hold, and returns its id.
-fn hold(admin: TestClient, machine: TestMachine, body: Str) -> Int {
-  admin.post(machine.holds_path(), body).int_at("id")
-}
-
-fn listed_ids(admin: TestClient, machine: TestMachine) -> List<Int> {
-  machine.holds(admin).map(((id, _)) => id)
-}
-
 test "an expired hold is gone by the agent's next round, and nobody is mailed" {
   with_machine((admin, db1) => {
     since = checkpoint()
-    id = hold(admin, db1, lasting(5s, on_name("b")))
+    id = db1.hold(admin, lasting(5s, on_name("b")))
     scenarios.wait(6s)
     expect db1.report([]).status() == 204 and db1.to_delete() == "c b a"
     expect db1.holds(admin) == [] and admin.delete("{db1.holds_path()}/{id}").status() == 404
@@ -121,14 +113,14 @@ test "what another hold keeps is still kept, and only that hold loses it" {
     span = on_span("2027-01-02T00:00:00Z", "2027-01-04T00:00:00Z")
     placed = db1.agent.post("/holds", lasting(5s, span))
     expect placed.json_at("rescued") == `["c","b","a"]`
-    endless = hold(admin, db1, with_expiry(on_name("c"), "null"))
+    endless = db1.hold(admin, with_expiry(on_name("c"), "null"))
     expect db1.held_by("c") == placed.int_at("id")
     scenarios.wait(6s)
     _ = db1.report([taken("e", "2027-01-05T02:00:00Z")])
     expect db1.to_delete() == "d b a" and db1.held_by("c") == endless
     expect ids_and_counts(db1.agent.get("/holds")) == []
 
-    _ = hold(admin, db1, lasting(5s, on_name("b")))
+    _ = db1.hold(admin, lasting(5s, on_name("b")))
     scenarios.wait(6s)
     expect db1.report([], ["b", "c"]).status() == 204
     expect mails_settle_at(since, 1)
@@ -139,20 +131,20 @@ test "what another hold keeps is still kept, and only that hold loses it" {
 
 test "a hold expires while the service is down, and the others don't" {
   with_machine((admin, db1) => {
-    endless = hold(admin, db1, on_name("c"))
+    endless = db1.hold(admin, on_name("c"))
     _ = db1.report([taken("e", "2027-01-05T02:00:00Z")], ["b", "c"])
-    _ = hold(admin, db1, lasting(5s, on_name("d")))
-    later = hold(admin, db1, lasting(1h, on_name("a")))
+    _ = db1.hold(admin, lasting(5s, on_name("d")))
+    later = db1.hold(admin, lasting(1h, on_name("a")))
     kill()
     scenarios.wait(10s)
     start([])
     expect db1.report([]).status() == 204
     expect db1.to_delete() == "d" and db1.held_by("a") == later
-    expect listed_ids(admin, db1) == [endless, later]
+    expect db1.hold_ids(admin) == [endless, later]
 
     move_clock(day * 3_650)
     expect db1.report([]).status() == 204
-    expect db1.to_delete() == "d a" and listed_ids(signed_in_admin(), db1) == [endless]
+    expect db1.to_delete() == "d a" and db1.hold_ids(signed_in_admin()) == [endless]
   })
 }
 
@@ -162,13 +154,13 @@ test "a hold ends at its time, but the list only changes with the machine's next
   change = each(Change.all)
   with_machine((admin, db1) => {
     (path, db2) = (db1.holds_path(), enroll(admin, "db2"))
-    spare = hold(admin, db1, on_name("d"))
+    spare = db1.hold(admin, on_name("d"))
     id = db1.agent.post("/holds", lasting(5s, on_name("b"))).int_at("id")
     keyed = db1.agent.with_header("idempotency-key", "the-last-report")
     _ = keyed.post("/reports", `{}`)
     before = db1.plan()
     scenarios.wait(6s)
-    expect listed_ids(admin, db1) == [spare] and ids_and_counts(db1.agent.get("/holds")) == []
+    expect db1.hold_ids(admin) == [spare] and ids_and_counts(db1.agent.get("/holds")) == []
 
     // None of these may change the list.
     expect admin.delete("{path}/{id}").status() == 404
@@ -196,7 +188,7 @@ test "a hold ends at its time, but the list only changes with the machine's next
 
 test "a hold that follows an expired one rescues what that had covered" {
   with_machine((admin, db1) => {
-    _ = hold(admin, db1, lasting(5s, on_name("b")))
+    _ = db1.hold(admin, lasting(5s, on_name("b")))
     scenarios.wait(6s)
     placed = admin.post(db1.holds_path(), on_name("b"))
     expect placed.json_at("rescued") == `["b","a"]` and db1.held_by("b") == placed.int_at("id")
@@ -232,17 +224,17 @@ test "a retired machine's holds no longer expire, and those that had don't come 
   with_machine((admin, db1) => {
     path = db1.holds_path()
     standing = [on_name("d"), lasting(1h, on_name("a")), lasting(10s, on_name("b"))].map(
-      body => hold(admin, db1, body)
+      body => db1.hold(admin, body)
     )
     db2 = enroll(admin, "db2")
-    _ = hold(admin, db2, lasting(10s, on_span("2027-01-01T00:00:00Z")))
-    expired = hold(admin, db1, lasting(2s, on_name("c")))
+    _ = db2.hold(admin, lasting(10s, on_span("2027-01-01T00:00:00Z")))
+    expired = db1.hold(admin, lasting(2s, on_name("c")))
     scenarios.wait(5s)
     before = admin.get("/machines/{db1.id}/plan").body
     for _ in 0..2 {
       expect admin.post("/machines/{db1.id}/retire", "").status() == 204
       scenarios.wait(6s)
-      expect listed_ids(admin, db1) == standing and db2.holds(admin) == []
+      expect db1.hold_ids(admin) == standing and db2.holds(admin) == []
       expect admin.delete("{path}/{standing[2]}").text_at("code") == "retired"
       expect admin.delete("{path}/{expired}").status() == 404
       expect admin.get("/machines/{db1.id}/plan").body == before
@@ -252,21 +244,21 @@ test "a retired machine's holds no longer expire, and those that had don't come 
 
 test "a hold that expires while its machine's retirement waits doesn't come back" {
   with_machine((admin, db1) => {
-    _ = hold(admin, db1, lasting(1s, on_name("b")))
-    later = hold(admin, db1, lasting(1m, on_name("c")))
+    _ = db1.hold(admin, lasting(1s, on_name("b")))
+    later = db1.hold(admin, lasting(1m, on_name("c")))
     (retired, meanwhile) = held_up_by(
       :machines,
       () => tasks.all(
         () => admin.post("/machines/{db1.id}/retire", ""),
         () => {
           scenarios.wait(1_500ms)
-          listed_ids(admin, db1)
+          db1.hold_ids(admin)
         },
       ),
     )
 
     move_clock(1h)
-    expect retired.status() == 204 and meanwhile == [later] and listed_ids(admin, db1) == [later]
+    expect retired.status() == 204 and meanwhile == [later] and db1.hold_ids(admin) == [later]
   })
 }
 
@@ -284,7 +276,7 @@ test "a hold that's placed just ahead of its machine's retirement no longer expi
     )
 
     move_clock(1h)
-    expect listed_ids(admin, db1) == [placed.int_at("id")]
+    expect db1.hold_ids(admin) == [placed.int_at("id")]
   })
 }
 
@@ -323,7 +315,7 @@ test "a hold stands until the very microsecond that it expires" {
 test "requests that wait for their machine while a hold expires all find it gone" {
   with_machine((admin, db1) => {
     since = checkpoint()
-    id = hold(admin, db1, lasting(1s, on_span("2027-01-02T00:00:00Z")))
+    id = db1.hold(admin, lasting(1s, on_span("2027-01-02T00:00:00Z")))
     (deleted, released, placed) = held_up_by(
       :machines,
       () => tasks.all(
@@ -364,7 +356,7 @@ test "a hold that expires while its answer is worked out is still answered" {
 test "a hold is extended without a gap, whatever the agent asks meanwhile" {
   set_time_limit(120s)
   with_machine((admin, db1) => {
-    _ = hold(admin, db1, lasting(2s, on_name("b")))
+    _ = db1.hold(admin, lasting(2s, on_name("b")))
     longer = lasting(1h, on_name("b"))
     (placed, lists) = simulate(
       only: [],
@@ -378,7 +370,7 @@ test "a hold is extended without a gap, whatever the agent asks meanwhile" {
       ),
     )
 
-    expect lists.all(list => list == "c") and listed_ids(admin, db1) == [placed.int_at("id")]
+    expect lists.all(list => list == "c") and db1.hold_ids(admin) == [placed.int_at("id")]
   })
 }
 
@@ -388,7 +380,7 @@ type Target = a | b | c
 type Minutes = u8 where it <= 2
 
 type Action =
-  | place(Target, by_agent: Bool, lasts: Minutes?)
+  | place(Target, by: Holder, lasts: Minutes?)
   | release(u8)
   | report
   | lose_c
@@ -422,18 +414,13 @@ fn Model.to_delete(self) -> List<Text> {
 
 fn take_step(action: Action, admin: TestClient, db1: TestMachine, edit model: Model) {
   match action {
-    :place(target, by_agent, lasts) => {
+    :place(target, by, lasts) => {
       // The extra half minute keeps its time clear of the seconds that the steps take.
       var body = on_name("{target}")
       if lasts is some(minutes) { body = lasting(1m * Int(minutes) + 30s, body) }
-      reply = if by_agent {
-        db1.agent.post("/holds", body)
-      } else {
-        admin.post(db1.holds_path(), body)
-      }
-
+      reply = db1.holder(by, admin).place(body)
       if model.is_retired {
-        expect reply.status() == if by_agent { 401 } else { 409 }
+        expect reply.status() == if by is :agent { 401 } else { 409 }
         return
       }
 
@@ -486,7 +473,7 @@ fn compare_with_model(actions: [Action]) {
     var model = Model {}
     for action in actions {
       take_step(action, admin, db1, edit model)
-      expect listed_ids(admin, db1) == model.standing().map(each => each.id)
+      expect db1.hold_ids(admin) == model.standing().map(each => each.id)
       expect admin.get("/machines/{db1.id}/plan").json_at("delete")
         == json.encode(model.to_delete())
     }
@@ -502,16 +489,16 @@ test "holds agree with the model" (actions: Actions) {
 
 test "holds agree with the model through every kind of step" {
   compare_with_model([
-    :place(:b, true, 0),
-    :place(:c, false, 1),
-    :place(:a, false, none),
+    :place(:b, :agent, 0),
+    :place(:c, :admin, 1),
+    :place(:a, :admin, none),
     :wait(1),
     :release(0),
     :lose_c,
     :wait(1),
     :lose_c,
-    :place(:b, false, 2),
-    :place(:c, true, 0),
+    :place(:b, :admin, 2),
+    :place(:c, :agent, 0),
     :release(2),
     :report,
     :wait(2),
@@ -519,6 +506,6 @@ test "holds agree with the model through every kind of step" {
     :wait(2),
     :release(3),
     :release(4),
-    :place(:c, false, 1),
+    :place(:c, :admin, 1),
   ])
 }

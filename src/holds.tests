@@ -1,11 +1,8 @@
 import tasks
 import time
-import server/scenarios { checkpoint, kill, move_clock, start }
+import server/scenarios { checkpoint, kill, start }
 import server/test_db
-import ./scenes {
-  TestMachine, agent_with_key, held_up_by, ids_and_counts, enroll, on_name, on_span,
-  signed_in_admin, taken, two_days, with_example, with_server,
-}
+import ./scenes { enroll, held_up_by, ids_and_counts, on_name, on_span, taken, with_example }
 
 with scenarios
 
@@ -42,7 +39,7 @@ test "a hold on a name keeps that snapshot and its base" {
 
 test "a hold on a span has its start, not its end, and what's reported later" {
   with_example((admin, db1) => {
-    first = admin.post(db1.holds_path(), on_name("b")).int_at("id")
+    first = db1.hold(admin, on_name("b"))
     placed =
       admin.post(db1.holds_path(), on_span("2027-01-02T03:00:00+01:00", "2027-01-04T02:00:00Z"))
     expect placed.int_at("covers") == 2 and placed.json_at("rescued") == `["c"]`
@@ -94,7 +91,7 @@ test "a hold that an older build placed with times outside the years 0000 to 999
 
 test "a hold is refused if one of its times is outside the years 0000 to 9999 in UTC" {
   with_example((admin, db1) => {
-    for (caller, path) in [(copy db1.agent, Text("/holds")), (copy admin, db1.holds_path())] {
+    for holder in db1.both_holders(admin) {
       for far in [
         "0000-01-01T00:00:00+01:00",
         "0000-01-01T00:00:59.999999+00:01",
@@ -104,7 +101,7 @@ test "a hold is refused if one of its times is outside the years 0000 to 9999 in
         for field in ["expires_at", "taken_before", "taken_from"] {
           var body = json.object().put("reason", "audit").put(field, far)
           if field != "taken_from" { body = body.put("taken_from", "2027-01-01T00:00:00Z") }
-          refused = caller.post(path, body.finish())
+          refused = holder.place(body.finish())
           expect refused.status() == 400 and refused.text_at("field") == field
         }
       }
@@ -168,7 +165,7 @@ test "holds are listed in order, and releasing one gives way to the next" {
     expect admin.get(path).body.trim() == `{"holds":[]}`
     placed = admin.post(path, on_name("b"))
     first = placed.int_at("id")
-    second = admin.post(path, on_span("2027-01-02T02:00:00Z", "2027-01-04T02:00:00Z")).int_at("id")
+    second = db1.hold(admin, on_span("2027-01-02T02:00:00Z", "2027-01-04T02:00:00Z"))
     _ = db1.report([taken("g", "2027-01-03T01:00:00Z")])
     expect db1.holds(admin) == [(first, 1), (second, 3)]
     expect admin.get(path).json_at("holds.0")
@@ -179,14 +176,14 @@ test "holds are listed in order, and releasing one gives way to the next" {
     expect db1.to_delete() == "d" and db1.held_by("b") == second
     expect admin.delete("{path}/{second}").status() == 204
     expect db1.to_delete() == "d c g b a" and db1.holds(admin) == []
-    expect admin.post(path, on_name("b")).int_at("id") > second
+    expect db1.hold(admin, on_name("b")) > second
   })
 }
 
 test "a hold is only found under its own machine" {
   with_example((admin, db1) => {
     db2 = enroll(admin, "db2")
-    id = admin.post(db1.holds_path(), on_name("b")).int_at("id")
+    id = db1.hold(admin, on_name("b"))
     expect db2.holds(admin) == []
     expect admin.get("/machines/{db2.id + 1}/holds").status() == 404
     for path in [
@@ -205,7 +202,7 @@ test "a hold is only found under its own machine" {
 test "a retired machine's holds can be listed, but not changed" {
   with_example((admin, db1) => {
     path = db1.holds_path()
-    id = admin.post(path, on_name("b")).int_at("id")
+    id = db1.hold(admin, on_name("b"))
     _ = admin.post("/machines/{db1.id}/retire", "")
     for refused in [admin.post(path, on_name("c")), admin.delete("{path}/{id}")] {
       expect refused.status() == 409 and refused.text_at("code") == "retired"
@@ -230,11 +227,7 @@ test "an agent reaches the holds that its machine's agent placed, under any key,
     (own, admins) = (placed.int_at("id"), endless.int_at("id"))
     expect db1.reasons_for("e") == "\{\"daily\":\"2027-01-04\",\"base_of\":\"f\",\"held\":{admins}}"
 
-    renewed = TestMachine {
-      id: db1.id,
-      agent: agent_with_key("db1", admin.post("/machines/{db1.id}/key", "").text_at("key")),
-    }
-
+    renewed = db1.with_new_key(admin)
     expect ids_and_counts(renewed.agent.get("/holds")) == [(own, 1)]
     expect renewed.agent.delete("/holds/{admins}").status() == 404
     expect ids_and_counts(db2.agent.get("/holds")) == []
@@ -257,14 +250,14 @@ test "the admin and the agent may each have 100 holds, even if they ask at once"
   set_time_limit(120s)
   with_example((admin, db1) => {
     body = on_span("2027-01-01T00:00:00Z")
-    for (caller, path) in [(copy db1.agent, Text("/holds")), (copy admin, db1.holds_path())] {
-      for _ in 0..99 { expect caller.post(path, body).status() == 201 }
-      replies = held_up_by(:machines, () => tasks.map_index(3, _ => caller.post(path, body)))
+    for holder in db1.both_holders(admin) {
+      for _ in 0..99 { expect holder.place(body).status() == 201 }
+      replies = held_up_by(:machines, () => tasks.map_index(3, _ => holder.place(body)))
       expect replies.map(reply => reply.status()).sorted() == [201, 409, 409]
       expect replies.count(reply => reply.contains("too_many_holds")) == 2
     }
 
-    ids = db1.holds(admin).map(((id, _)) => id)
+    ids = db1.hold_ids(admin)
     expect ids.size == 200 and db1.plan().keep.all(kept => kept.reasons.held == ids[0])
     expect enroll(admin, "db2").agent.post("/holds", body).status() == 201
 
@@ -313,7 +306,7 @@ test "a hold isn't placed or released behind its machine's retirement" {
   is_release = each(true, false)
   with_example((admin, db1) => {
     path = db1.holds_path()
-    id = admin.post(path, on_name("b")).int_at("id")
+    id = db1.hold(admin, on_name("b"))
     (retired, late) = held_up_by(
       :machines,
       () => tasks.all(

@@ -6,6 +6,7 @@ import time
 import server/db
 import server/scenarios { Reply, TestClient, anonymous, as_user }
 import server/test_db
+import ./access { Holder }
 import ./database
 import ./main
 import ./names { Name }
@@ -91,9 +92,36 @@ pub fn TestMachine.held_by(self, name: Str) -> Int? {
 
 pub fn TestMachine.holds_path(self) -> Text { "/machines/{@id}/holds" }
 
+// The admin or an agent, with the path at which it reaches a machine's holds.
+pub data TestHolder { client: TestClient, path: Text }
+
+pub fn TestMachine.holder(self, who: Holder, admin: TestClient) -> TestHolder {
+  match who {
+    :admin => TestHolder { client: admin, path: @holds_path() }
+    :agent => TestHolder { client: @agent, path: "/holds" }
+  }
+}
+
+pub fn TestMachine.both_holders(self, admin: TestClient) -> [TestHolder; 2] {
+  [@holder(:agent, admin), @holder(:admin, admin)]
+}
+
+pub fn TestHolder.place(self, body: Str) -> Reply { @client.post(@path, body) }
+
+pub fn TestHolder.release(self, id: Int) -> Reply { @client.delete("{@path}/{id}") }
+
+// Has the admin place a hold, and returns its id.
+pub fn TestMachine.hold(self, admin: TestClient, body: Str) -> Int {
+  @holder(:admin, admin).place(body).int_at("id")
+}
+
 // Returns the id of each hold that the admin is shown, and how many snapshots it covers.
 pub fn TestMachine.holds(self, admin: TestClient) -> List<(Int, Int)> {
   ids_and_counts(admin.get(@holds_path()))
+}
+
+pub fn TestMachine.hold_ids(self, admin: TestClient) -> List<Int> {
+  @holds(admin).map(((id, _)) => id)
 }
 
 pub fn ids_and_counts(listed: Reply) -> List<(Int, Int)> {

@@ -67,9 +67,9 @@ test "placing and releasing holds doesn't end a silence" {
     (admin, since) = (signed_in_admin(), checkpoint())
     db1 = enroll(admin, "db1", allowing(3_600))
     move_clock(30m)
-    for (caller, path) in [(copy db1.agent, Text("/holds")), (copy admin, db1.holds_path())] {
-      id = caller.post(path, scenes.on_span("2027-01-01T00:00:00Z")).int_at("id")
-      expect caller.delete("{path}/{id}").status() == 204
+    for holder in db1.both_holders(admin) {
+      id = holder.place(scenes.on_span("2027-01-01T00:00:00Z")).int_at("id")
+      expect holder.release(id).status() == 204
     }
 
     move_clock(30m)
