@@ -112,7 +112,7 @@ test "writes that queue for a machine never deadlock, and leave at most one key"
       scenarios.wait(500ms * at)
       match writes[at] {
         :report => db1.report([])
-        :set_policy => admin.put("/machines/{db1.id}/policy", json.encode(scenes.two_days()))
+        :set_policy => db1.set_policy(admin, scenes.two_days())
         :replace_key => admin.post("/machines/{db1.id}/key", "")
         :retire => admin.post("/machines/{db1.id}/retire", "")
         :hold_as_admin => admin.post(db1.holds_path(), scenes.on_span("2027-01-01T00:00:00Z"))

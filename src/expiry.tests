@@ -6,10 +6,9 @@ import server/scenarios { TestClient, checkpoint, day, kill, move_clock, start }
 import server/test_db
 import ./access { Holder }
 import ./mailbox { mailed_losses, mails_settle_at }
-import ./policy { Policy }
 import ./scenes {
-  TestMachine, enroll, held_up_by, ids_and_counts, on_name, on_span, signed_in_admin, taken,
-  two_days, with_server,
+  TestMachine, enroll, held_up_by, ids_and_counts, on_name, on_span, one_day, signed_in_admin,
+  taken, with_server,
 }
 
 with scenarios
@@ -18,7 +17,7 @@ with scenarios
 fn with_machine(scene: fn(TestClient, TestMachine)) {
   with_server(() => {
     admin = signed_in_admin()
-    db1 = enroll(admin, "db1", Policy { ..two_days(), daily: 1 })
+    db1 = enroll(admin, "db1", one_day())
     _ = db1.report([
       taken("a", "2027-01-01T02:00:00Z"),
       taken("b", "2027-01-02T02:00:00Z", "a"),
@@ -156,8 +155,7 @@ test "a hold ends at its time, but the list only changes with the machine's next
     (path, db2) = (db1.holds_path(), enroll(admin, "db2"))
     spare = db1.hold(admin, on_name("d"))
     id = db1.agent.post("/holds", lasting(5s, on_name("b"))).int_at("id")
-    keyed = db1.agent.with_header("idempotency-key", "the-last-report")
-    _ = keyed.post("/reports", `{}`)
+    _ = db1.send("the-last-report", "/reports", `{}`)
     before = db1.plan()
     scenarios.wait(6s)
     expect db1.hold_ids(admin) == [spare] and ids_and_counts(db1.agent.get("/holds")) == []
@@ -167,17 +165,16 @@ test "a hold ends at its time, but the list only changes with the machine's next
     expect db1.agent.delete("/holds/{id}").status() == 404
     expect admin.post(path, on_name("unknown")).status() == 409
     expect db1.report([], ["a"]).status() == 409
-    expect keyed.post("/reports", `{}`).status() == 204
+    expect db1.send("the-last-report", "/reports", `{}`).status() == 204
     expect db2.report([]).status() == 204
     kill()
     start([])
     expect db1.plan() == before and db1.to_delete() == "c"
     expect admin.get("/machines/{db1.id}/plan").body == db1.agent.get("/plan").body
 
-    same_policy = json.encode(Policy { ..two_days(), daily: 1 })
     _ = match change {
       :report => db1.report([])
-      :new_policy => admin.put("/machines/{db1.id}/policy", same_policy)
+      :new_policy => db1.set_policy(admin, one_day())
       :placing => admin.post(path, on_name("d"))
       :releasing => admin.delete("{path}/{spare}")
     }
@@ -211,12 +208,11 @@ test "expired holds don't count toward the 100" {
 
 test "a hold that's sent again with its key isn't said to stand once it has expired" {
   with_machine((admin, db1) => {
-    agent = db1.agent.with_header("idempotency-key", "before-the-restore")
     body = lasting(5s, on_name("b"))
-    first = agent.post("/holds", body)
-    expect first.status() == 201 and agent.post("/holds", body).body == first.body
+    first = db1.send("h1", "/holds", body)
+    expect first.status() == 201 and db1.send("h1", "/holds", body).body == first.body
     scenarios.wait(6s)
-    expect agent.post("/holds", body).status() == 409 and db1.holds(admin) == []
+    expect db1.send("h1", "/holds", body).status() == 409 and db1.holds(admin) == []
   })
 }
 

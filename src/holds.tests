@@ -271,18 +271,17 @@ test "a hold that's sent again with its key gets its first answer, and never ano
   with_example((admin, db1) => {
     db2 = enroll(admin, "db2")
     body = on_span("2027-01-01T00:00:00Z")
-    agent = db1.agent.with_header("idempotency-key", "before-the-upgrade")
-    first = agent.post("/holds", body)
+    first = db1.send("h1", "/holds", body)
     expect first.json_at("rescued") == `["d","c","b","a"]`
-    expect agent.post("/holds", body).body == first.body
+    expect db1.send("h1", "/holds", body).body == first.body
     expect db1.holds(admin) == [(first.int_at("id"), 6)]
 
-    other = db2.agent.with_header("idempotency-key", "before-the-upgrade").post("/holds", body)
+    other = db2.send("h1", "/holds", body)
     expect other.json_at("rescued") == "[]" and db2.holds(admin) == [(other.int_at("id"), 0)]
 
     // The caller mustn't be told that a hold stands once it has been released.
     _ = db1.agent.delete("/holds/{first.int_at("id")}")
-    expect agent.post("/holds", body).status() == 409 and db1.holds(admin) == []
+    expect db1.send("h1", "/holds", body).status() == 409 and db1.holds(admin) == []
   })
 }
 
@@ -326,11 +325,10 @@ test "a hold isn't placed or released behind its machine's retirement" {
 test "a hold that was answered stands, and one that's sent again is placed once, whatever fails" {
   set_time_limit(5m)
   with_example((admin, db1) => {
-    agent = db1.agent.with_header("idempotency-key", "before-the-upgrade")
-    reply = simulate(() => agent.post("/holds", on_name("b")))
+    reply = simulate(() => db1.send("h1", "/holds", on_name("b")))
     expect reply.end is not :status(201) or db1.to_delete() == "d c"
 
-    again = agent.post("/holds", on_name("b"))
+    again = db1.send("h1", "/holds", on_name("b"))
     expect again.json_at("rescued") == `["b","a"]`
     expect db1.holds(admin) == [(again.int_at("id"), 1)] and db1.to_delete() == "d c"
   })

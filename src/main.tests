@@ -3,8 +3,7 @@ import json
 import time
 import server/scenarios { Reply, TestClient, checkpoint, kill, move_clock, start }
 import ./mailbox
-import ./policy { Policy }
-import ./scenes { admin_password, agent_with_key, enroll, signed_in_admin, two_days, with_server }
+import ./scenes { admin_password, agent_with_key, allowing, enroll, signed_in_admin, with_server }
 
 with scenarios
 
@@ -21,6 +20,9 @@ type Action =
   | crash
 
 type Actions = List<Action> where it.size <= 12
+
+// The extra half hour keeps a deadline clear of the seconds that the steps take.
+fn allowance(hours: Int) -> Duration { 1h * hours + 30m }
 
 // Only the last of `keys` should work.
 data Model {
@@ -41,18 +43,13 @@ fn Model.is_overdue(self) -> Bool { @silent_hours > @allowed_hours }
 // A silence earns its mail as soon as it's too long, whatever happens next.
 fn Model.note_silence(edit self, host: Host) {
   if @is_overdue() and not @is_mailed and not @is_retired {
-    allowed = time.format_duration(1h * @allowed_hours + 30m)
+    allowed = time.format_duration(allowance(@allowed_hours))
     @mails.push(
       "The backup agent on {host} (machine {@id}) has been silent since {@since}. Its policy allows {allowed} of silence."
     )
   }
 
   @is_mailed = @is_overdue()
-}
-
-// The extra half hour keeps a deadline clear of the seconds that the steps take.
-fn allowing(hours: Hours) -> Policy {
-  Policy { ..two_days(), max_silence_seconds: 3_600 * Int(hours) + 1_800 }
 }
 
 fn take_step(action: Action, admin: TestClient, edit models: [Model]) {
@@ -75,7 +72,7 @@ fn take_step(action: Action, admin: TestClient, edit models: [Model]) {
     }
     :allow(host, hours) => {
       edit model = models[Int(host)]
-      reply = admin.put("/machines/{model.id}/policy", json.encode(allowing(hours)))
+      reply = admin.put("/machines/{model.id}/policy", json.encode(allowing(allowance(hours))))
       expect reply.status() == if model.is_retired { 409 } else { 200 }
       model.allowed_hours = hours
     }
@@ -120,7 +117,7 @@ fn compare_with_model(actions: [Action], is_hurried: Bool = false) {
   with_server(() => {
     (admin, since) = (signed_in_admin(), checkpoint())
     var models = Host.all.map(host => {
-      machine = enroll(admin, "{host}", allowing(0))
+      machine = enroll(admin, "{host}", allowing(allowance(0)))
       Model { id: machine.id, keys: [machine.agent] }
     })
 

@@ -1,18 +1,11 @@
 // Requests that an agent sends again with their Idempotency-Key, after its own key was replaced.
 import tasks
 import server/scenarios
-import ./policy { Policy }
 import ./scenes {
-  TestMachine, enroll, post_machine, on_name, signed_in_admin, taken, two_days, with_server,
+  TestMachine, enroll, on_name, one_day, post_machine, signed_in_admin, taken, with_server,
 }
 
 with scenarios
-
-fn one_day() -> Policy { Policy { ..two_days(), daily: 1 } }
-
-fn TestMachine.send(self, key: Str, path: Str, body: Str) -> scenarios.Reply {
-  @agent.with_header("idempotency-key", key).post(path, body)
-}
 
 const report_of_b: Str = `{"snapshots":[{"name":"b","taken_at":"2027-01-02T02:00:00Z"}]}`
 

@@ -39,6 +39,12 @@ pub fn two_days() -> Policy {
   Policy { daily: 2, weekly: 0, monthly: 0, time_zone: "UTC", max_silence_seconds: 86_400 }
 }
 
+pub fn one_day() -> Policy { Policy { ..two_days(), daily: 1 } }
+
+pub fn allowing(silence: Duration) -> Policy {
+  Policy { ..two_days(), max_silence_seconds: silence.seconds() }
+}
+
 pub fn post_machine(admin: TestClient, name: Str, wanted: Policy = two_days()) -> Reply {
   admin.post("/machines", json.object().put("name", name).put("policy", wanted).finish())
 }
@@ -64,6 +70,10 @@ pub fn TestMachine.with_new_key(self, admin: TestClient) -> TestMachine {
   TestMachine { id: @id, agent: agent_with_key("agent {@id}", key) }
 }
 
+pub fn TestMachine.set_policy(self, admin: TestClient, wanted: Policy) -> Reply {
+  admin.put("/machines/{@id}/policy", json.encode(wanted))
+}
+
 pub fn taken(name: Name, moment: Str, base: Name? = none) -> Taken {
   Taken { name, taken_at: time.parse(moment) else panic("not a time"), base }
 }
@@ -74,6 +84,12 @@ pub fn TestMachine.report(
   take deleted: List<Name> = [],
 ) -> Reply {
   @agent.post("/reports", json.encode(Report { snapshots, deleted }))
+}
+
+// Has the agent post a request with this Idempotency-Key, if any.
+pub fn TestMachine.send(self, key: Str?, path: Str, body: Str) -> Reply {
+  value = key else return @agent.post(path, body)
+  @agent.with_header("idempotency-key", value).post(path, body)
 }
 
 pub fn TestMachine.plan(self) -> Plan { json.decode<Plan>(@agent.get("/plan").body) }

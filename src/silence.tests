@@ -1,4 +1,3 @@
-import json
 import sim
 import tasks
 import time
@@ -9,26 +8,22 @@ import ./mailbox {
   admin_is_mailed_within, count_mails_to, distinct_mails, last_mail, mails, mails_about,
   mails_settle_at, pass_a_week, refuse_next_try,
 }
-import ./policy { Policy, SilenceSeconds }
 import ./scenes {
-  Lock, TestMachine, enroll, held_up_by, signed_in_admin, taken, two_days, with_server,
+  Lock, TestMachine, allowing, enroll, held_up_by, signed_in_admin, taken, with_server,
 }
 
 with scenarios
 
-fn allowing(seconds: SilenceSeconds) -> Policy {
-  Policy { ..two_days(), max_silence_seconds: seconds }
-}
-
-fn allow(admin: TestClient, id: Int, seconds: SilenceSeconds) -> Int {
-  admin.put("/machines/{id}/policy", json.encode(allowing(seconds))).status()
+// Gives the machine a new policy, and returns the reply's status.
+fn allow(admin: TestClient, machine: TestMachine, silence: Duration) -> Int {
+  machine.set_policy(admin, allowing(silence)).status()
 }
 
 test "each silence is mailed once, and not before its time" {
   with_server(() => {
     (admin, since) = (signed_in_admin(), checkpoint())
-    db1 = enroll(admin, "db1", allowing(3_600))
-    _ = enroll(admin, "db2", allowing(86_400))
+    db1 = enroll(admin, "db1", allowing(1h))
+    _ = enroll(admin, "db2", allowing(24h))
     move_clock(50m)
     expect db1.report([]).status() == 204
     move_clock(1h - 12s)
@@ -52,7 +47,7 @@ test "each silence is mailed once, and not before its time" {
 test "an agent is silent if it only asks, or its reports are refused" {
   with_server(() => {
     since = checkpoint()
-    db1 = enroll(signed_in_admin(), "db1", allowing(3_600))
+    db1 = enroll(signed_in_admin(), "db1", allowing(1h))
     move_clock(30m)
     expect db1.kept() == []
     expect db1.report([taken("inc", "2027-03-01T02:00:00Z", "unknown")]).status() == 409
@@ -65,7 +60,7 @@ test "an agent is silent if it only asks, or its reports are refused" {
 test "placing and releasing holds doesn't end a silence" {
   with_server(() => {
     (admin, since) = (signed_in_admin(), checkpoint())
-    db1 = enroll(admin, "db1", allowing(3_600))
+    db1 = enroll(admin, "db1", allowing(1h))
     move_clock(30m)
     for holder in db1.both_holders(admin) {
       id = holder.place(scenes.on_span("2027-01-01T00:00:00Z")).int_at("id")
@@ -80,15 +75,15 @@ test "placing and releasing holds doesn't end a silence" {
 test "a new policy moves the deadline, and doesn't repeat a mail" {
   with_server(() => {
     (admin, since) = (signed_in_admin(), checkpoint())
-    db1 = enroll(admin, "db1", allowing(3_600))
-    expect allow(admin, db1.id, 100 * 365 * 86_400) == 200
+    db1 = enroll(admin, "db1", allowing(1h))
+    expect allow(admin, db1, 24h * 365 * 100) == 200
     move_clock(2h)
     expect mails_settle_at(since, 0)
-    _ = allow(admin, db1.id, 3_600)
+    _ = allow(admin, db1, 1h)
     expect mails_settle_at(since, 1)
-    _ = allow(admin, db1.id, 1_800)
+    _ = allow(admin, db1, 30m)
     expect mails_settle_at(since, 1)
-    _ = allow(admin, db1.id, 3 * 3_600)
+    _ = allow(admin, db1, 3h)
     expect mails_settle_at(since, 1)
     move_clock(1h)
     expect mails_settle_at(since, 2)
@@ -98,9 +93,9 @@ test "a new policy moves the deadline, and doesn't repeat a mail" {
 // Adds machines that allow 5 seconds, has them all report, and stops the service for 10 seconds.
 // Returns each with the time of its report.
 fn silent_across_a_stop(admin: TestClient, count: Size) -> List<(TestMachine, Text)> {
-  machines = List.filled_by(count, at => enroll(admin, "db{at}", allowing(60)))
+  machines = List.filled_by(count, at => enroll(admin, "db{at}", allowing(1m)))
   reported = tasks.map(machines, machine => {
-    expect machine.report([]).status() == 204 and allow(admin, machine.id, 5) == 200
+    expect machine.report([]).status() == 204 and allow(admin, machine, 5s) == 200
     (copy machine, admin.get("/machines/{machine.id}").text_at("last_report_at"))
   })
 
@@ -131,7 +126,7 @@ test "a silence across a stop is mailed, though a new policy or retiring ends it
     silent = silent_across_a_stop(admin, 10).map(((machine, _)) => copy machine)
     _ = tasks.map_index(10, at => {
       if at % 2 == 0 {
-        expect allow(admin, silent[at].id, 86_400) == 200
+        expect allow(admin, silent[at], 24h) == 200
       } else {
         expect admin.post("/machines/{silent[at].id}/retire", "").status() == 204
       }
@@ -143,7 +138,7 @@ test "a silence across a stop is mailed, though a new policy or retiring ends it
       expect sent.size == 1 and sent[0].contains("allows 5s of silence")
     }
 
-    punctual = enroll(admin, "punctual", allowing(5))
+    punctual = enroll(admin, "punctual", allowing(5s))
     for _ in 0..5 {
       scenarios.wait(2s)
       expect punctual.report([]).status() == 204
@@ -159,7 +154,7 @@ test "a retired machine isn't watched" {
     (admin, since) = (signed_in_admin(), checkpoint())
     (db1, _) = (enroll(admin, "db1"), enroll(admin, "db2"))
     _ = admin.post("/machines/{db1.id}/retire", "")
-    expect allow(admin, db1.id, 60) == 409
+    expect allow(admin, db1, 1m) == 409
     move_clock(day * 2)
     expect mails_settle_at(since, 1) and last_mail(since).contains("db2")
   })
@@ -170,12 +165,12 @@ test "a report or a new policy that comes as a silence is noticed leaves the mac
   is_report = each(true, false)
   with_server(() => {
     (admin, since) = (signed_in_admin(), checkpoint())
-    db1 = enroll(admin, "db1", allowing(3_600))
+    db1 = enroll(admin, "db1", allowing(1h))
     move_clock(1h - 1s)
     status = simulate(only: [], () => {
       // The watcher looks every half second, so this comes just before it, with it or just after.
       scenarios.wait(100ms * Sim.below(20))
-      if is_report { db1.report([]).status() } else { allow(admin, db1.id, 2 * 3_600) }
+      if is_report { db1.report([]).status() } else { allow(admin, db1, 2h) }
     })
 
     expect status == if is_report { 204 } else { 200 }
@@ -192,25 +187,25 @@ test "a report or a new policy that comes as a silence is noticed leaves the mac
 test "a policy that's being saved as a silence is noticed doesn't repeat its mail" {
   with_server(() => {
     (admin, since) = (signed_in_admin(), checkpoint())
-    db1 = enroll(admin, "db1", allowing(3_600))
+    db1 = enroll(admin, "db1", allowing(1h))
     move_clock(1h - 1s)
-    expect held_up_by(:callers, () => allow(admin, db1.id, 3_600)) == 200
+    expect held_up_by(:callers, () => allow(admin, db1, 1h)) == 200
     expect mails_settle_at(since, 1)
   })
 }
 
 test "a request that's held up near a deadline takes effect when it's saved, and not when it began" {
   set_time_limit(120s)
-  new_limit: SilenceSeconds? = each(none, some(3_599), some(3_600))
+  new_limit: Duration? = each(none, some(1h - 1s), some(1h))
   lock = each(Lock.all)
   early_by = each(3s, 2s, 1s, 0s)
   with_server(() => {
     (admin, since) = (signed_in_admin(), checkpoint())
-    db1 = enroll(admin, "db1", allowing(3_600))
+    db1 = enroll(admin, "db1", allowing(1h))
     move_clock(1h - early_by)
     began = Moment.from_ms(checkpoint().at)
-    if new_limit is some(seconds) {
-      expect held_up_by(lock, () => allow(admin, db1.id, seconds)) == 200
+    if new_limit is some(limit) {
+      expect held_up_by(lock, () => allow(admin, db1, limit)) == 200
       expect mails_settle_at(since, 1)
     } else {
       expect held_up_by(lock, () => db1.report([]).status()) == 204
@@ -227,12 +222,12 @@ test "a silence is mailed if its time runs out while what ends it is held up, an
   (ending, lock, is_late) = (each(Ending.all), each(Lock.all), each(true, false))
   with_server(() => {
     (admin, since) = (signed_in_admin(), checkpoint())
-    db1 = enroll(admin, "db1", allowing(3_600))
+    db1 = enroll(admin, "db1", allowing(1h))
     move_clock(1h - if is_late { 1500ms } else { 4s })
     status = held_up_by(lock, () => match ending {
       :report => db1.report([]).status()
-      :longer_policy => allow(admin, db1.id, 7_200)
-      :shorter_policy => allow(admin, db1.id, 60)
+      :longer_policy => allow(admin, db1, 2h)
+      :shorter_policy => allow(admin, db1, 1m)
       :retirement => admin.post("/machines/{db1.id}/retire", "").status()
     })
 
@@ -247,13 +242,12 @@ test "a silence is mailed if its time runs out while what ends it is held up, an
 test "a late report that loses a held snapshot gets both mails" {
   with_server(() => {
     since = checkpoint()
-    db1 = enroll(signed_in_admin(), "db1", allowing(3_600))
+    db1 = enroll(signed_in_admin(), "db1", allowing(1h))
     _ = db1.report([taken("a", "2027-01-01T02:00:00Z")])
     _ = db1.agent.post("/holds", scenes.on_name("a"))
     move_clock(1h)
-    agent = db1.agent.with_header("idempotency-key", "late")
     for _ in 0..2 {
-      expect agent.post("/reports", `{"deleted":["a"]}`).status() == 204
+      expect db1.send("late", "/reports", `{"deleted":["a"]}`).status() == 204
     }
 
     expect mails_settle_at(since, 2) and distinct_mails(since).size == 2
@@ -310,7 +304,7 @@ test "a mail outlasts every kind of refusal" {
 test "the admin is mailed whatever fails as the silence is noticed" {
   set_time_limit(5m)
   with_server(() => {
-    _ = enroll(signed_in_admin(), "db1", allowing(3_600))
+    _ = enroll(signed_in_admin(), "db1", allowing(1h))
     since = checkpoint()
     simulate(() => {
       move_clock(1h)
@@ -330,7 +324,7 @@ test "the admin is mailed if the database drops its connections during a restart
   )
 
   with_server(() => {
-    _ = enroll(signed_in_admin(), "db1", allowing(3_600))
+    _ = enroll(signed_in_admin(), "db1", allowing(1h))
     since = checkpoint()
     simulate(replay: faults, () => {
       move_clock(1h)

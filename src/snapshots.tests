@@ -89,15 +89,10 @@ test "a report that's sent again after a later one only changes nothing if it ha
   with_server(() => {
     db1 = enroll(signed_in_admin(), "db1")
     body = `{"snapshots":[{"name":"a","taken_at":"2027-02-28T01:00:00Z"},{"name":"lost","taken_at":"2027-02-28T02:00:00Z"}]}`
-    agent = if has_key {
-      db1.agent.with_header("idempotency-key", "the-first-report")
-    } else {
-      copy db1.agent
-    }
-
-    expect agent.post("/reports", body).status() == 204
+    key: Str? = if has_key { "r1" } else { none }
+    expect db1.send(key, "/reports", body).status() == 204
     expect db1.report([], ["lost"]).status() == 204
-    expect agent.post("/reports", body).status() == 204
+    expect db1.send(key, "/reports", body).status() == 204
     expect db1.kept() == [if has_key { "a" } else { "lost" }]
   })
 }
@@ -122,7 +117,7 @@ test "buckets follow the policy's time zone, whatever offset the agent writes" {
     expect db1.plan().delete == ["a"]
 
     in_tokyo = Policy { ..two_days(), time_zone: "Asia/Tokyo" }
-    _ = admin.put("/machines/{db1.id}/policy", json.encode(in_tokyo))
+    _ = db1.set_policy(admin, in_tokyo)
     expect db1.plan().delete == []
   })
 }
@@ -251,16 +246,15 @@ test "whatever a report is refused for, it has a code" (attempts: List<Spoiled>)
   set_time_limit(120s)
   with_server(() => {
     db1 = enroll(signed_in_admin(), "db1")
-    keyed = db1.agent.with_header("idempotency-key", "the-first-report")
-    _ = keyed.post("/reports", json.encode(Report {
+    _ = db1.send("r1", "/reports", json.encode(Report {
       snapshots: [taken("a", "2027-01-01T02:00:00Z")],
     }))
 
     for attempt in attempts.first_items(20) {
       body = whole_report.replace(attempt.part.text, json.encode_deep(attempt.value.tree()))
-      agent = if attempt.has_key { copy keyed } else { copy db1.agent }
-      reply =
-        agent.post("/reports", body.first_bytes(attempt.cut_at.map(at => Size(at)) else body.size))
+      key: Str? = if attempt.has_key { "r1" } else { none }
+      sent = body.first_bytes(attempt.cut_at.map(at => Size(at)) else body.size)
+      reply = db1.send(key, "/reports", sent)
       expect reply.status() == 204 or (reply.status() is 400 | 409 and reply.text_at("code") != "")
     }
   })
