@@ -2,16 +2,13 @@
 import sql
 import server/scenarios { becomes_true, day, move_clock }
 import server/test_db
-import ./scenes { enroll, signed_in_admin, taken, with_server }
+import ./scenes { enroll, run_sql, signed_in_admin, taken, with_server }
 
 with scenarios
 
 // Returns "saved", or else why the database refused the statement.
 fn outcome(statement: sql.Statement) -> Text {
-  with db.Pool = db.new_pool(), db.Db = test_db.of_scene() {
-    db.transaction(tx => tx.execute(statement)) catch refusal { return "{refusal}" }
-  }
-
+  run_sql(statement) catch refusal { return "{refusal}" }
   "saved"
 }
 

@@ -7,8 +7,8 @@ import server/test_db
 import ./access { Holder }
 import ./mailbox { mailed_losses, mails_settle_at }
 import ./scenes {
-  TestMachine, enroll, held_up_by, ids_and_counts, on_name, on_span, one_day, signed_in_admin,
-  taken, with_server,
+  TestMachine, enroll, held_up_by, held_up_by_sql, ids_and_counts, on_name, on_span, one_day,
+  signed_in_admin, taken, with_server,
 }
 
 with scenarios
@@ -330,21 +330,8 @@ test "requests that wait for their machine while a hold expires all find it gone
 test "a hold that expires while its answer is worked out is still answered" {
   with_machine((admin, db1) => {
     body = lasting(1s, on_name("b"))
-    with db.Pool = db.new_pool(), db.Db = test_db.of_scene() {
-      (_, placed) = tasks.all(
-        () => db.transaction_no_retry(tx => {
-          tx.execute("lock table snapshot")
-          scenarios.wait(2s)
-        }),
-        () => {
-          scenarios.wait(100ms)
-          db1.agent.post("/holds", body)
-        },
-      )
-
-      expect placed.status() == 201 and db1.holds(admin) == []
-    }
-
+    placed = held_up_by_sql("lock table snapshot", () => db1.agent.post("/holds", body))
+    expect placed.status() == 201 and db1.holds(admin) == []
     expect db1.report([]).status() == 204 and db1.to_delete() == "c b a"
   })
 }

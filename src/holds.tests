@@ -1,8 +1,9 @@
 import tasks
 import time
 import server/scenarios { checkpoint, kill, start }
-import server/test_db
-import ./scenes { enroll, held_up_by, ids_and_counts, on_name, on_span, taken, with_example }
+import ./scenes {
+  enroll, held_up_by, ids_and_counts, on_name, on_span, run_sql, taken, with_example,
+}
 
 with scenarios
 
@@ -71,13 +72,11 @@ test "a span may have any times from the year 0000 to 9999" {
 
 test "a hold that an older build placed with times outside the years 0000 to 9999 still stands" {
   with_example((admin, db1) => {
-    with db.Pool = db.new_pool(), db.Db = test_db.of_scene() {
-      db.transaction(tx => tx.execute("""
-        insert into hold (machine_id, placed_by, reason, taken_from, taken_before, expires_at)
-        values ({db1.id}, 'admin', 'audit', '0002-12-31 00:01Z BC', '10000-01-01 23:58:59.999999Z',
-          '10000-01-01 04:59:59Z')
-        """))
-    }
+    run_sql("""
+      insert into hold (machine_id, placed_by, reason, taken_from, taken_before, expires_at)
+      values ({db1.id}, 'admin', 'audit', '0002-12-31 00:01Z BC', '10000-01-01 23:58:59.999999Z',
+        '10000-01-01 04:59:59Z')
+      """)
 
     listed = admin.get(db1.holds_path())
     expect listed.text_at("holds.0.taken_from") == "-000001-12-31T00:01:00.000Z"

@@ -1,6 +1,7 @@
 // What the scenes share. A scene runs the real server beside an empty database, on a simulated
 // network and a clock that starts on Monday 2027-03-01, just after 09:00 UTC.
 import json
+import sql
 import tasks
 import time
 import server/db
@@ -175,27 +176,39 @@ pub fn with_example(scene: fn(TestClient, TestMachine)) {
   })
 }
 
+// ## The scene's database
+// A closure can't use a database that a helper opens, so `run_sql` takes a statement. A test that
+// calls the program's own functions with a Tx has to open the database itself.
+
+// Runs a statement in a transaction of its own, which keeps its locks for `open_for`.
+pub fn run_sql(statement: sql.Statement, open_for: Duration = 0s) {
+  with db.Pool = db.new_pool(), db.Db = test_db.of_scene() {
+    db.transaction_no_retry(tx => {
+      tx.execute(statement)
+      scenarios.wait(open_for)
+    })
+  }
+}
+
+// Runs a statement that takes locks, begins `requests` and frees the locks two seconds later.
+pub fn held_up_by_sql<R: Owned>(statement: sql.Statement, requests: concurrent fn() -> R) -> R {
+  (_, replies) = tasks.all(
+    () => run_sql(statement, open_for: 2_100ms),
+    () => {
+      scenarios.wait(100ms)
+      requests()
+    },
+  )
+
+  replies
+}
+
 // A write waits for its caller's row, and then for its machine's.
 pub type Lock = callers | machines
 
-// Takes a lock in the database, begins `requests` and frees the lock two seconds later.
 pub fn held_up_by<R: Owned>(lock: Lock, requests: concurrent fn() -> R) -> R {
-  with db.Pool = db.new_pool(), db.Db = test_db.of_scene() {
-    (_, replies) = tasks.all(
-      () => db.transaction_no_retry(tx => {
-        match lock {
-          :callers => tx.execute("select from st_member, st_key for update")
-          :machines => tx.execute("select from machine for update")
-        }
-
-        scenarios.wait(2_100ms)
-      }),
-      () => {
-        scenarios.wait(100ms)
-        requests()
-      },
-    )
-
-    replies
+  match lock {
+    :callers => held_up_by_sql("select from st_member, st_key for update", requests)
+    :machines => held_up_by_sql("select from machine for update", requests)
   }
 }
