@@ -7,28 +7,11 @@ import server/test_db
 import ./access { Holder }
 import ./mailbox { mailed_losses, mails_settle_at }
 import ./scenes {
-  TestMachine, enroll, held_up_by, held_up_by_sql, ids_and_counts, on_name, on_span, one_day,
-  signed_in_admin, taken, with_server,
+  TestMachine, enroll, held_up_by, held_up_by_sql, ids_and_counts, on_name, on_span,
+  signed_in_admin, taken, two_days, with_example,
 }
 
 with scenarios
-
-// Runs a scene with the admin and a machine that has three snapshots to delete, and one to keep.
-fn with_machine(scene: fn(TestClient, TestMachine)) {
-  with_server(() => {
-    admin = signed_in_admin()
-    db1 = enroll(admin, "db1", one_day())
-    _ = db1.report([
-      taken("a", "2027-01-01T02:00:00Z"),
-      taken("b", "2027-01-02T02:00:00Z", "a"),
-      taken("c", "2027-01-03T02:00:00Z"),
-      taken("d", "2027-01-04T02:00:00Z"),
-    ])
-
-    expect db1.to_delete() == "c b a"
-    scene(admin, db1)
-  })
-}
 
 fn from_now(length: Duration) -> Text { time.format(Moment.from_ms(checkpoint().at) + length) }
 
@@ -40,22 +23,22 @@ fn until(end: Str, body: Str) -> Text { with_expiry(body, json.quote(end)) }
 fn lasting(length: Duration, body: Str) -> Text { until(from_now(length), body) }
 
 test "a hold shows when it expires, and can be released before then" {
-  with_machine((admin, db1) => {
+  with_example((admin, db1) => {
     (path, end) = (db1.holds_path(), from_now(1h))
     placed = admin.post(path, until(end, on_name("b")))
     expect placed.status() == 201 and placed.text_at("expires_at") == end
     expect placed.int_at("covers") == 1 and placed.json_at("rescued") == `["b","a"]`
-    expect db1.report([]).status() == 204 and db1.to_delete() == "c"
+    expect db1.report([]).status() == 204 and db1.to_delete() == "d c"
     expect admin.get(path).json_at("holds.0")
       == placed.body.trim().replace(`,"rescued":["b","a"]`, "")
 
     expect admin.delete("{path}/{placed.int_at("id")}").status() == 204
-    expect db1.to_delete() == "c b a"
+    expect db1.to_delete() == "d c b a"
   })
 }
 
 test "a hold may expire at any time up to the end of 9999, and null means never" {
-  with_machine((admin, db1) => {
+  with_example((admin, db1) => {
     for at, (sent, shown) in [
       ("2099-01-01T03:00:00.000001+01:00", "2099-01-01T02:00:00.000001Z"),
       ("9999-12-31T00:00:59.999999-23:59", "9999-12-31T23:59:59.999999Z"),
@@ -72,7 +55,7 @@ test "a hold may expire at any time up to the end of 9999, and null means never"
 }
 
 test "an expiry has to be a date and time in the future" {
-  with_machine((admin, db1) => {
+  with_example((admin, db1) => {
     for holder in db1.both_holders(admin) {
       for body in [
         lasting(0s - 1m, on_name("b")),
@@ -91,23 +74,23 @@ test "an expiry has to be a date and time in the future" {
       expect held_up_by(:machines, () => holder.place(late)).text_at("field") == "expires_at"
     }
 
-    expect db1.holds(admin) == [] and db1.to_delete() == "c b a"
+    expect db1.holds(admin) == [] and db1.to_delete() == "d c b a"
   })
 }
 
 test "an expired hold is gone by the agent's next round, and nobody is mailed" {
-  with_machine((admin, db1) => {
+  with_example((admin, db1) => {
     since = checkpoint()
     id = db1.hold(admin, lasting(5s, on_name("b")))
     scenarios.wait(6s)
-    expect db1.report([]).status() == 204 and db1.to_delete() == "c b a"
+    expect db1.report([]).status() == 204 and db1.to_delete() == "d c b a"
     expect db1.holds(admin) == [] and admin.delete("{db1.holds_path()}/{id}").status() == 404
     expect mails_settle_at(since, 0)
   })
 }
 
 test "what another hold keeps is still kept, and only that hold loses it" {
-  with_machine((admin, db1) => {
+  with_example((admin, db1) => {
     since = checkpoint()
     span = on_span("2027-01-02T00:00:00Z", "2027-01-04T00:00:00Z")
     placed = db1.agent.post("/holds", lasting(5s, span))
@@ -115,7 +98,7 @@ test "what another hold keeps is still kept, and only that hold loses it" {
     endless = db1.hold(admin, with_expiry(on_name("c"), "null"))
     expect db1.held_by("c") == placed.int_at("id")
     scenarios.wait(6s)
-    _ = db1.report([taken("e", "2027-01-05T02:00:00Z")])
+    _ = db1.report([taken("g", "2027-01-06T02:00:00Z")])
     expect db1.to_delete() == "d b a" and db1.held_by("c") == endless
     expect ids_and_counts(db1.agent.get("/holds")) == []
 
@@ -129,9 +112,9 @@ test "what another hold keeps is still kept, and only that hold loses it" {
 }
 
 test "a hold expires while the service is down, and the others don't" {
-  with_machine((admin, db1) => {
+  with_example((admin, db1) => {
     endless = db1.hold(admin, on_name("c"))
-    _ = db1.report([taken("e", "2027-01-05T02:00:00Z")], ["b", "c"])
+    _ = db1.report([taken("g", "2027-01-06T02:00:00Z")], ["b", "c"])
     _ = db1.hold(admin, lasting(5s, on_name("d")))
     later = db1.hold(admin, lasting(1h, on_name("a")))
     kill()
@@ -151,9 +134,9 @@ type Change = report | new_policy | placing | releasing
 
 test "a hold ends at its time, but the list only changes with the machine's next change" {
   change = each(Change.all)
-  with_machine((admin, db1) => {
+  with_example((admin, db1) => {
     (path, db2) = (db1.holds_path(), enroll(admin, "db2"))
-    spare = db1.hold(admin, on_name("d"))
+    spare = db1.hold(admin, on_name("f"))
     id = db1.agent.post("/holds", lasting(5s, on_name("b"))).int_at("id")
     _ = db1.send("the-last-report", "/reports", `{}`)
     before = db1.plan()
@@ -169,22 +152,22 @@ test "a hold ends at its time, but the list only changes with the machine's next
     expect db2.report([]).status() == 204
     kill()
     start([])
-    expect db1.plan() == before and db1.to_delete() == "c"
+    expect db1.plan() == before and db1.to_delete() == "d c"
     expect admin.get("/machines/{db1.id}/plan").body == db1.agent.get("/plan").body
 
     _ = match change {
       :report => db1.report([])
-      :new_policy => db1.set_policy(admin, one_day())
-      :placing => admin.post(path, on_name("d"))
+      :new_policy => db1.set_policy(admin, two_days())
+      :placing => admin.post(path, on_name("f"))
       :releasing => admin.delete("{path}/{spare}")
     }
 
-    expect db1.to_delete() == "c b a"
+    expect db1.to_delete() == "d c b a"
   })
 }
 
 test "a hold that follows an expired one rescues what that had covered" {
-  with_machine((admin, db1) => {
+  with_example((admin, db1) => {
     _ = db1.hold(admin, lasting(5s, on_name("b")))
     scenarios.wait(6s)
     placed = admin.post(db1.holds_path(), on_name("b"))
@@ -195,7 +178,7 @@ test "a hold that follows an expired one rescues what that had covered" {
 test "expired holds don't count toward the 100" {
   set_time_limit(120s)
   reports_first = each(true, false)
-  with_machine((admin, db1) => {
+  with_example((admin, db1) => {
     body = lasting(30s, on_name("b"))
     for _ in 0..100 { expect db1.agent.post("/holds", body).status() == 201 }
     expect db1.agent.post("/holds", body).text_at("code") == "too_many_holds"
@@ -207,7 +190,7 @@ test "expired holds don't count toward the 100" {
 }
 
 test "a hold that's sent again with its key isn't said to stand once it has expired" {
-  with_machine((admin, db1) => {
+  with_example((admin, db1) => {
     body = lasting(5s, on_name("b"))
     first = db1.send("h1", "/holds", body)
     expect first.status() == 201 and db1.send("h1", "/holds", body).body == first.body
@@ -217,9 +200,9 @@ test "a hold that's sent again with its key isn't said to stand once it has expi
 }
 
 test "a retired machine's holds no longer expire, and those that had don't come back" {
-  with_machine((admin, db1) => {
+  with_example((admin, db1) => {
     path = db1.holds_path()
-    standing = [on_name("d"), lasting(1h, on_name("a")), lasting(10s, on_name("b"))].map(
+    standing = [on_name("f"), lasting(1h, on_name("a")), lasting(10s, on_name("b"))].map(
       body => db1.hold(admin, body)
     )
     db2 = enroll(admin, "db2")
@@ -239,7 +222,7 @@ test "a retired machine's holds no longer expire, and those that had don't come 
 }
 
 test "a hold that expires while its machine's retirement waits doesn't come back" {
-  with_machine((admin, db1) => {
+  with_example((admin, db1) => {
     _ = db1.hold(admin, lasting(1s, on_name("b")))
     later = db1.hold(admin, lasting(1m, on_name("c")))
     (retired, meanwhile) = held_up_by(
@@ -259,7 +242,7 @@ test "a hold that expires while its machine's retirement waits doesn't come back
 }
 
 test "a hold that's placed just ahead of its machine's retirement no longer expires" {
-  with_machine((admin, db1) => {
+  with_example((admin, db1) => {
     (placed, _) = held_up_by(
       :machines,
       () => tasks.all(
@@ -297,7 +280,7 @@ fn is_found(edit tx: Tx, machine: OneMachine, left: Duration, is_plan: Bool) -> 
 
 test "a hold stands until the very microsecond that it expires" {
   is_plan = each(true, false)
-  with_machine((_, db1) => {
+  with_example((_, db1) => {
     machine = access.machine_for_job("{db1.id}")
     with db.Pool = db.new_pool(), db.Db = test_db.of_scene() {
       // The first call prepares the statements. After that they're sent together, at one instant.
@@ -309,7 +292,7 @@ test "a hold stands until the very microsecond that it expires" {
 }
 
 test "requests that wait for their machine while a hold expires all find it gone" {
-  with_machine((admin, db1) => {
+  with_example((admin, db1) => {
     since = checkpoint()
     id = db1.hold(admin, lasting(1s, on_span("2027-01-02T00:00:00Z")))
     (deleted, released, placed) = held_up_by(
@@ -323,22 +306,22 @@ test "requests that wait for their machine while a hold expires all find it gone
 
     expect deleted.status() == 204 and released.status() == 404
     expect placed.json_at("rescued") == `["a"]`
-    expect db1.to_delete() == "b" and mails_settle_at(since, 0)
+    expect db1.to_delete() == "d b" and mails_settle_at(since, 0)
   })
 }
 
 test "a hold that expires while its answer is worked out is still answered" {
-  with_machine((admin, db1) => {
+  with_example((admin, db1) => {
     body = lasting(1s, on_name("b"))
     placed = held_up_by_sql("lock table snapshot", () => db1.agent.post("/holds", body))
     expect placed.status() == 201 and db1.holds(admin) == []
-    expect db1.report([]).status() == 204 and db1.to_delete() == "c b a"
+    expect db1.report([]).status() == 204 and db1.to_delete() == "d c b a"
   })
 }
 
 test "a hold is extended without a gap, whatever the agent asks meanwhile" {
   set_time_limit(120s)
-  with_machine((admin, db1) => {
+  with_example((admin, db1) => {
     _ = db1.hold(admin, lasting(2s, on_name("b")))
     longer = lasting(1h, on_name("b"))
     (placed, lists) = simulate(
@@ -353,7 +336,7 @@ test "a hold is extended without a gap, whatever the agent asks meanwhile" {
       ),
     )
 
-    expect lists.all(list => list == "c") and db1.hold_ids(admin) == [placed.int_at("id")]
+    expect lists.all(list => list == "d c") and db1.hold_ids(admin) == [placed.int_at("id")]
   })
 }
 
@@ -389,10 +372,12 @@ fn Model.standing(self) -> List<ModelHold> { @holds.filter(each => each.stands()
 
 fn Model.plan_again(edit self) { @planned = @standing().map(each => each.target) }
 
+// Nothing ever holds d.
 fn Model.to_delete(self) -> List<Text> {
-  [Target.c, Target.b, Target.a]
-    .filter(target => not @planned.has(target) and not (target == :a and @planned.has(:b)))
-    .map(target => "{target}")
+  unheld = [Target.c, Target.b, Target.a].filter(
+    target => not @planned.has(target) and not (target == :a and @planned.has(:b))
+  )
+  [Text("d")] + unheld.map(target => "{target}")
 }
 
 fn take_step(action: Action, admin: TestClient, db1: TestMachine, edit model: Model) {
@@ -451,7 +436,7 @@ fn take_step(action: Action, admin: TestClient, db1: TestMachine, edit model: Mo
 }
 
 fn compare_with_model(actions: [Action]) {
-  with_machine((admin, db1) => {
+  with_example((admin, db1) => {
     since = checkpoint()
     var model = Model {}
     for action in actions {

@@ -157,7 +157,7 @@ pub fn on_span(from: Str, before: Str? = none, reason: Str = "audit") -> Text {
   if before is some(end) { body.put("taken_before", end).finish() } else { body.finish() }
 }
 
-// Runs a scene with the admin and a machine that has four snapshots to delete, and two to keep.
+// Runs a scene with the admin and a machine whose plan deletes d, c, b and a, and keeps f and e.
 pub fn with_example(scene: fn(TestClient, TestMachine)) {
   with_server(() => {
     admin = signed_in_admin()
