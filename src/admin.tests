@@ -1,8 +1,9 @@
 import json
 import net
 import tasks
-import server/scenarios { TestClient, as_user, becomes_true, checkpoint, kill, start }
-import ./scenes { admin_email, admin_password, enroll, signed_in_admin, with_server }
+import server/scenarios { TestClient, as_user, becomes_true, checkpoint, kill, move_clock, start }
+import ./mailbox { admin_is_mailed_within }
+import ./scenes { admin_email, admin_password, allowing, enroll, signed_in_admin, with_server }
 
 with scenarios
 
@@ -182,5 +183,28 @@ test "copies that start at once leave one admin, and don't end each other's sess
     if other is :ann {
       expect logins.all(login => as_user("ann").with_login(login).get("/machines").status() == 200)
     }
+  })
+}
+
+// ## Faults at startup
+
+// The test "the admin is mailed whatever fails as the silence is noticed" found these cases, in
+// which the server exited as it set up the admin's account. If an edit shifts them, take the
+// retries out of `set_up_account` and run that test to search again.
+test "the admin is mailed if the database drops its connections during a restart" {
+  faults = each(
+    "random_fault(step, 1), random_fault(step, 15), random_fault(step, 16), order(4091629824), dice(754472)",
+    "random_fault(step, 1), random_fault(step, 3), random_fault(step, 4), random_fault(step, 7), random_fault(step, 8), random_fault(step, 11), order(3888760000), dice(972190)",
+  )
+
+  with_server(() => {
+    _ = enroll(signed_in_admin(), "db1", allowing(1h))
+    since = checkpoint()
+    simulate(replay: faults, () => {
+      move_clock(1h)
+      scenarios.wait(2s)
+    })
+
+    expect admin_is_mailed_within(since, 20m)
   })
 }

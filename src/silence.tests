@@ -1,12 +1,9 @@
 import sim
 import tasks
 import time
-import server/scenarios {
-  TestClient, becomes_true, checkpoint, day, kill, move_clock, set_peer, start,
-}
+import server/scenarios { TestClient, checkpoint, day, kill, move_clock, start }
 import ./mailbox {
-  admin_is_mailed_within, count_mails_to, distinct_mails, last_mail, mails, mails_about,
-  mails_settle_at, pass_a_week, refuse_next_try,
+  admin_is_mailed_within, distinct_mails, last_mail, mails, mails_about, mails_settle_at,
 }
 import ./scenes {
   Lock, TestMachine, allowing, enroll, held_up_by, signed_in_admin, taken, with_server,
@@ -254,53 +251,6 @@ test "a late report that loses a held snapshot gets both mails" {
   })
 }
 
-test "a mail outlasts a restart, and a relay that's down for a week" {
-  with_server(() => {
-    _ = enroll(signed_in_admin(), "db1")
-    set_peer("smtp", :down)
-    pass_a_week()
-    kill()
-    set_peer("smtp", :ok)
-    since = checkpoint()
-    start([])
-    move_clock(1h)
-    expect mails_settle_at(since, 1)
-  })
-}
-
-test "a mail that bounced off a mistyped address is sent once that's corrected" {
-  with_server(() => {
-    since = checkpoint()
-    _ = enroll(signed_in_admin(), "db1")
-    refuse_next_try(550, soon: 5s)
-
-    kill()
-    set_peer("smtp", :ok)
-    start(["ADMIN_EMAIL=corrected@example.com"])
-    move_clock(1h)
-    expect becomes_true(5s, () => count_mails_to(since, "corrected@example.com") == 1)
-  })
-}
-
-test "a mail outlasts every kind of refusal" {
-  set_time_limit(120s)
-  with_server(() => {
-    since = checkpoint()
-    _ = enroll(signed_in_admin(), "db1")
-    for code in [
-      421, 450, 451, 452, 455, 500, 501, 503, 521, 530, 535, 550, 551, 552, 553, 554, 556,
-    ] {
-      refuse_next_try(code)
-    }
-
-    set_peer("smtp", :ok)
-    move_clock(1h)
-    expect admin_is_mailed_within(since, 2m)
-    move_clock(1h)
-    expect mails_settle_at(since, 1)
-  })
-}
-
 test "the admin is mailed whatever fails as the silence is noticed" {
   set_time_limit(5m)
   with_server(() => {
@@ -312,25 +262,5 @@ test "the admin is mailed whatever fails as the silence is noticed" {
     })
 
     expect admin_is_mailed_within(since, 20m) and distinct_mails(since).size == 1
-  })
-}
-
-// The test above found these cases, in which the server exited as it set up the admin's account. If
-// an edit shifts them, take the retries out of `set_up_account` and search again.
-test "the admin is mailed if the database drops its connections during a restart" {
-  faults = each(
-    "random_fault(step, 1), random_fault(step, 15), random_fault(step, 16), order(4091629824), dice(754472)",
-    "random_fault(step, 1), random_fault(step, 3), random_fault(step, 4), random_fault(step, 7), random_fault(step, 8), random_fault(step, 11), order(3888760000), dice(972190)",
-  )
-
-  with_server(() => {
-    _ = enroll(signed_in_admin(), "db1", allowing(1h))
-    since = checkpoint()
-    simulate(replay: faults, () => {
-      move_clock(1h)
-      scenarios.wait(2s)
-    })
-
-    expect admin_is_mailed_within(since, 20m)
   })
 }

@@ -1,0 +1,103 @@
+import json
+import server/scenarios { Reply }
+import ./reports { Report }
+import ./scenes { enroll, signed_in_admin, taken, with_server }
+
+with scenarios
+
+// Returns a refusal's status and code, and its field if it has one.
+fn refusal_in(reply: Reply) -> Text {
+  body = json.parse(reply.body) catch _ { panic("a refusal is JSON") }
+  named = ["code", "field"].filter_map(name => body.at(name).as_text())
+  "{reply.status()} {named.join(" ")}"
+}
+
+fn listing(count: Size, item: fn(Int) -> Text) -> Text {
+  "[{List.filled_by(count, item).join(",")}]"
+}
+
+fn full_snapshots(count: Size) -> Text {
+  listing(
+    count,
+    at => json.object().put("name", "s{at}").put("taken_at", "2027-01-01T02:00:00Z").finish(),
+  )
+}
+
+fn names(count: Size) -> Text { listing(count, at => json.quote("old{at}")) }
+
+test "a report that's too long or malformed gets a code, and changes nothing" {
+  set_time_limit(120s)
+  with_server(() => {
+    admin = signed_in_admin()
+    db1 = enroll(admin, "db1")
+    _ = db1.report([taken("old0", "2027-01-01T02:00:00Z")])
+    before = admin.get("/machines/{db1.id}").body
+    (snapshots, deleted) = ("\"snapshots\":{full_snapshots(10_001)}", "\"deleted\":{names(10_001)}")
+    cases: List<(Text, Text)> = [
+      ("\{{snapshots}}", "too_many_entries snapshots"),
+      ("\{{deleted}}", "too_many_entries deleted"),
+      ("\{{deleted},{snapshots}}", "too_many_entries snapshots"),
+      ("\{\"deleted\":{names(100_000)},{snapshots}}", "too_many_entries snapshots"),
+      ("\{\"snapshots\":{full_snapshots(10_000)},{deleted}}", "too_many_entries deleted"),
+      ("\{\"snapshots\":null,{deleted}}", "too_many_entries deleted"),
+      ("\{\"delete\":[],{snapshots}}", "unknown_name delete"),
+      (
+        `{"snapshots":[{"name":"a","taken_at":"2027-01-01T02:00:00"}]}`,
+        "malformed snapshots[0].taken_at",
+      ),
+      (
+        `{"snapshots":[{"name":"a\tb","taken_at":"2027-01-01T02:00:00Z"}]}`,
+        "malformed snapshots[0].name",
+      ),
+      (`{"deleted":null}`, "malformed deleted"),
+      (`{`, "malformed"),
+      (`[]`, "malformed"),
+      ("", "malformed"),
+      (`{"delete":[]}`, "unknown_name delete"),
+    ]
+
+    for (body, wanted) in cases {
+      expect refusal_in(db1.agent.post("/reports", body)) == "400 {wanted}"
+    }
+
+    expect db1.kept() == ["old0"] and admin.get("/machines/{db1.id}").body == before
+
+    // Other refusals stay as they were.
+    expect refusal_in(scenarios.anonymous().post("/reports", `{`)) == "401 "
+    expect refusal_in(db1.agent.post("/holds", `{`)) == "400 "
+  })
+}
+
+// A report that uses every field, and the parts of it that a test may spoil.
+const whole_report: Str =
+  `{"snapshots":[{"name":"b","taken_at":"2027-01-02T02:00:00Z","base":"a"}],"deleted":["c"]}`
+
+table Part  | text: Str {
+  all       | whole_report
+  list_name | `"snapshots"`
+  name      | `"b"`
+  time_name | `"taken_at"`
+  time      | `"2027-01-02T02:00:00Z"`
+  base      | `"a"`
+  deleted   | `["c"]`
+}
+
+data Spoiled { part: Part, value: json.Sample, cut_at: u8?, has_key: Bool }
+
+test "whatever a report is refused for, it has a code" (attempts: List<Spoiled>) {
+  set_time_limit(120s)
+  with_server(() => {
+    db1 = enroll(signed_in_admin(), "db1")
+    _ = db1.send("r1", "/reports", json.encode(Report {
+      snapshots: [taken("a", "2027-01-01T02:00:00Z")],
+    }))
+
+    for attempt in attempts.first_items(20) {
+      body = whole_report.replace(attempt.part.text, json.encode_deep(attempt.value.tree()))
+      key: Str? = if attempt.has_key { "r1" } else { none }
+      sent = body.first_bytes(attempt.cut_at.map(at => Size(at)) else body.size)
+      reply = db1.send(key, "/reports", sent)
+      expect reply.status() == 204 or (reply.status() is 400 | 409 and reply.text_at("code") != "")
+    }
+  })
+}
