@@ -1,26 +1,16 @@
 // Holds that expire.
 import json
 import tasks
-import time
 import server/scenarios { TestClient, checkpoint, day, kill, move_clock, start }
 import server/test_db
 import ./access { Holder }
 import ./mailbox { mailed_losses, mails_settle_at }
 import ./scenes {
-  TestMachine, enroll, held_up_by, held_up_by_sql, ids_and_counts, on_name, on_span,
-  signed_in_admin, taken, two_days, with_example,
+  TestMachine, enroll, from_now, held_up_by, held_up_by_sql, ids_and_counts, lasting, on_name,
+  on_span, signed_in_admin, taken, two_days, until, with_example, with_expiry,
 }
 
 with scenarios
-
-fn from_now(length: Duration) -> Text { time.format(Moment.from_ms(checkpoint().at) + length) }
-
-// Adds a field to the body of a request for a hold. `value` is JSON.
-fn with_expiry(body: Str, value: Str) -> Text { "{body.trim_suffix("}")},\"expires_at\":{value}}" }
-
-fn until(end: Str, body: Str) -> Text { with_expiry(body, json.quote(end)) }
-
-fn lasting(length: Duration, body: Str) -> Text { until(from_now(length), body) }
 
 test "a hold shows when it expires, and can be released before then" {
   with_example((admin, db1) => {
@@ -186,16 +176,6 @@ test "expired holds don't count toward the 100" {
     if reports_first { expect db1.report([]).status() == 204 }
     id = db1.agent.post("/holds", on_name("c")).int_at("id")
     expect ids_and_counts(db1.agent.get("/holds")) == [(id, 1)] and db1.holds(admin) == [(id, 1)]
-  })
-}
-
-test "a hold that's sent again with its key isn't said to stand once it has expired" {
-  with_example((admin, db1) => {
-    body = lasting(5s, on_name("b"))
-    first = db1.send("h1", "/holds", body)
-    expect first.status() == 201 and db1.send("h1", "/holds", body).body == first.body
-    scenarios.wait(6s)
-    expect db1.send("h1", "/holds", body).status() == 409 and db1.holds(admin) == []
   })
 }
 

@@ -266,24 +266,6 @@ test "the admin and the agent may each have 100 holds, even if they ask at once"
   })
 }
 
-test "a hold that's sent again with its key gets its first answer, and never another caller's" {
-  with_example((admin, db1) => {
-    db2 = enroll(admin, "db2")
-    body = on_span("2027-01-01T00:00:00Z")
-    first = db1.send("h1", "/holds", body)
-    expect first.json_at("rescued") == `["d","c","b","a"]`
-    expect db1.send("h1", "/holds", body).body == first.body
-    expect db1.holds(admin) == [(first.int_at("id"), 6)]
-
-    other = db2.send("h1", "/holds", body)
-    expect other.json_at("rescued") == "[]" and db2.holds(admin) == [(other.int_at("id"), 0)]
-
-    // The caller mustn't be told that a hold stands once it has been released.
-    _ = db1.agent.delete("/holds/{first.int_at("id")}")
-    expect db1.send("h1", "/holds", body).status() == 409 and db1.holds(admin) == []
-  })
-}
-
 test "of holds that are placed at once, the earlier one rescues and is named" {
   with_example((admin, db1) => {
     (one, other) = simulate(
@@ -318,17 +300,5 @@ test "a hold isn't placed or released behind its machine's retirement" {
 
     expect retired.status() == 204 and late.text_at("code") == "retired"
     expect db1.holds(admin) == [(id, 1)]
-  })
-}
-
-test "a hold that was answered stands, and one that's sent again is placed once, whatever fails" {
-  set_time_limit(5m)
-  with_example((admin, db1) => {
-    reply = simulate(() => db1.send("h1", "/holds", on_name("b")))
-    expect reply.end is not :status(201) or db1.to_delete() == "d c"
-
-    again = db1.send("h1", "/holds", on_name("b"))
-    expect again.json_at("rescued") == `["b","a"]`
-    expect db1.holds(admin) == [(again.int_at("id"), 1)] and db1.to_delete() == "d c"
   })
 }

@@ -1,11 +1,83 @@
-// Requests that an agent sends again with their Idempotency-Key, after its own key was replaced.
+// Requests that an agent sends again with their Idempotency-Key.
 import tasks
-import server/scenarios
+import server/scenarios { checkpoint, move_clock }
+import ./mailbox { distinct_mails, mails_settle_at }
 import ./scenes {
-  TestMachine, enroll, on_name, one_day, post_machine, signed_in_admin, taken, with_server,
+  TestMachine, allowing, enroll, lasting, on_name, on_span, one_day, post_machine, signed_in_admin,
+  taken, with_example, with_server,
 }
 
 with scenarios
+
+test "a report that's sent again after a later one only changes nothing if it has its first key" {
+  has_key = each(true, false)
+  with_server(() => {
+    db1 = enroll(signed_in_admin(), "db1")
+    body = `{"snapshots":[{"name":"a","taken_at":"2027-02-28T01:00:00Z"},{"name":"lost","taken_at":"2027-02-28T02:00:00Z"}]}`
+    key: Str? = if has_key { "r1" } else { none }
+    expect db1.send(key, "/reports", body).status() == 204
+    expect db1.report([], ["lost"]).status() == 204
+    expect db1.send(key, "/reports", body).status() == 204
+    expect db1.kept() == [if has_key { "a" } else { "lost" }]
+  })
+}
+
+test "a late report that loses a held snapshot gets both mails" {
+  with_server(() => {
+    since = checkpoint()
+    db1 = enroll(signed_in_admin(), "db1", allowing(1h))
+    _ = db1.report([taken("a", "2027-01-01T02:00:00Z")])
+    _ = db1.agent.post("/holds", on_name("a"))
+    move_clock(1h)
+    for _ in 0..2 {
+      expect db1.send("late", "/reports", `{"deleted":["a"]}`).status() == 204
+    }
+
+    expect mails_settle_at(since, 2) and distinct_mails(since).size == 2
+  })
+}
+
+test "a hold that's sent again with its key gets its first answer, and never another caller's" {
+  with_example((admin, db1) => {
+    db2 = enroll(admin, "db2")
+    body = on_span("2027-01-01T00:00:00Z")
+    first = db1.send("h1", "/holds", body)
+    expect first.json_at("rescued") == `["d","c","b","a"]`
+    expect db1.send("h1", "/holds", body).body == first.body
+    expect db1.holds(admin) == [(first.int_at("id"), 6)]
+
+    other = db2.send("h1", "/holds", body)
+    expect other.json_at("rescued") == "[]" and db2.holds(admin) == [(other.int_at("id"), 0)]
+
+    // The caller mustn't be told that a hold stands once it has been released.
+    _ = db1.agent.delete("/holds/{first.int_at("id")}")
+    expect db1.send("h1", "/holds", body).status() == 409 and db1.holds(admin) == []
+  })
+}
+
+test "a hold that's sent again with its key isn't said to stand once it has expired" {
+  with_example((admin, db1) => {
+    body = lasting(5s, on_name("b"))
+    first = db1.send("h1", "/holds", body)
+    expect first.status() == 201 and db1.send("h1", "/holds", body).body == first.body
+    scenarios.wait(6s)
+    expect db1.send("h1", "/holds", body).status() == 409 and db1.holds(admin) == []
+  })
+}
+
+test "a hold that was answered stands, and one that's sent again is placed once, whatever fails" {
+  set_time_limit(5m)
+  with_example((admin, db1) => {
+    reply = simulate(() => db1.send("h1", "/holds", on_name("b")))
+    expect reply.end is not :status(201) or db1.to_delete() == "d c"
+
+    again = db1.send("h1", "/holds", on_name("b"))
+    expect again.json_at("rescued") == `["b","a"]`
+    expect db1.holds(admin) == [(again.int_at("id"), 1)] and db1.to_delete() == "d c"
+  })
+}
+
+// ## Under a new key
 
 const report_of_b: Str = `{"snapshots":[{"name":"b","taken_at":"2027-01-02T02:00:00Z"}]}`
 
@@ -53,7 +125,7 @@ test "a hold that's repeated two keys later gets its first answer, and never ano
 test "a key that a former admin made hands its repeats on too" {
   with_server(() => {
     db1 = enroll(signed_in_admin(), "db1")
-    body = scenes.on_span("2027-01-01T00:00:00Z")
+    body = on_span("2027-01-01T00:00:00Z")
     first = db1.send("h1", "/holds", body)
     scenarios.start(["ADMIN_EMAIL=next@example.com"])
     next =
@@ -87,7 +159,7 @@ test "keys that are asked for at once share their repeats, even a machine's firs
     admin = signed_in_admin()
     db1 = TestMachine { id: post_machine(admin, "db1").int_at("id"), agent: scenarios.anonymous() }
     if has_key { _ = db1.with_new_key(admin) }
-    body = scenes.on_span("2027-01-01T00:00:00Z")
+    body = on_span("2027-01-01T00:00:00Z")
     _ = simulate(only: [:slow], () => {
       tasks.map_index(2, _ => {
         // A transaction that stalls is rolled back, and its caller is told to try again.
@@ -140,7 +212,7 @@ fn compare_twins(steps: [Step]) {
           scenarios.kill()
           scenarios.start([])
         }
-        :wait_half_a_day => scenarios.move_clock(12h + 1m)
+        :wait_half_a_day => move_clock(12h + 1m)
       }
 
       expect renewed.kept() == steady.kept() and renewed.to_delete() == steady.to_delete()

@@ -5,7 +5,7 @@ import sql
 import tasks
 import time
 import server/db
-import server/scenarios { Reply, TestClient, anonymous, as_user }
+import server/scenarios { Reply, TestClient, anonymous, as_user, checkpoint }
 import server/test_db
 import ./access { Holder }
 import ./database
@@ -156,6 +156,17 @@ pub fn on_span(from: Str, before: Str? = none, reason: Str = "audit") -> Text {
   body = json.object().put("reason", reason).put("taken_from", from)
   if before is some(end) { body.put("taken_before", end).finish() } else { body.finish() }
 }
+
+pub fn from_now(length: Duration) -> Text { time.format(Moment.from_ms(checkpoint().at) + length) }
+
+// Adds a field to the body of a request for a hold. `value` is JSON.
+pub fn with_expiry(body: Str, value: Str) -> Text {
+  "{body.trim_suffix("}")},\"expires_at\":{value}}"
+}
+
+pub fn until(end: Str, body: Str) -> Text { with_expiry(body, json.quote(end)) }
+
+pub fn lasting(length: Duration, body: Str) -> Text { until(from_now(length), body) }
 
 // Runs a scene with the admin and a machine whose plan deletes d, c, b and a, and keeps f and e.
 pub fn with_example(scene: fn(TestClient, TestMachine)) {

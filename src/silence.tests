@@ -236,21 +236,6 @@ test "a silence is mailed if its time runs out while what ends it is held up, an
   })
 }
 
-test "a late report that loses a held snapshot gets both mails" {
-  with_server(() => {
-    since = checkpoint()
-    db1 = enroll(signed_in_admin(), "db1", allowing(1h))
-    _ = db1.report([taken("a", "2027-01-01T02:00:00Z")])
-    _ = db1.agent.post("/holds", scenes.on_name("a"))
-    move_clock(1h)
-    for _ in 0..2 {
-      expect db1.send("late", "/reports", `{"deleted":["a"]}`).status() == 204
-    }
-
-    expect mails_settle_at(since, 2) and distinct_mails(since).size == 2
-  })
-}
-
 test "the admin is mailed whatever fails as the silence is noticed" {
   set_time_limit(5m)
   with_server(() => {

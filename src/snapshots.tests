@@ -83,19 +83,6 @@ test "a snapshot that was lost gives its place to the next newest" {
   })
 }
 
-test "a report that's sent again after a later one only changes nothing if it has its first key" {
-  has_key = each(true, false)
-  with_server(() => {
-    db1 = enroll(signed_in_admin(), "db1")
-    body = `{"snapshots":[{"name":"a","taken_at":"2027-02-28T01:00:00Z"},{"name":"lost","taken_at":"2027-02-28T02:00:00Z"}]}`
-    key: Str? = if has_key { "r1" } else { none }
-    expect db1.send(key, "/reports", body).status() == 204
-    expect db1.report([], ["lost"]).status() == 204
-    expect db1.send(key, "/reports", body).status() == 204
-    expect db1.kept() == [if has_key { "a" } else { "lost" }]
-  })
-}
-
 test "of snapshots with the same time, the one that was reported last is the newest" {
   with_server(() => {
     db1 = enroll(signed_in_admin(), "db1")
