@@ -49,12 +49,14 @@ fn start_as(email: Str, password: Str) {
   start(["ADMIN_EMAIL={email}", "ADMIN_PASSWORD={password}"])
 }
 
-// Returns false if the service is still running after ten seconds, or doesn't blame a setting.
-fn is_refused(email: Str, password: Str) -> Bool {
-  kill()
+// True if the service exits within ten seconds, and its error blames that setting alone.
+fn is_refused(email: Str, password: Str, blamed: Str) -> Bool {
+  if scenarios.program_is_running() { kill() }
   since = checkpoint()
-  _ = scenarios.start_command("ADMIN_EMAIL={email} ADMIN_PASSWORD='{password}' PORT=8090")
+  service = scenarios.start_command("ADMIN_EMAIL={email} ADMIN_PASSWORD='{password}' PORT=8090")
   becomes_true(10s, () => since.exit_codes() == [2])
+    and ["ADMIN_EMAIL", "ADMIN_PASSWORD"].filter(name => service.stderr().contains(name))
+      == [blamed]
 }
 
 test "going back to an earlier address sets its password afresh" {
@@ -83,12 +85,35 @@ test "another address doesn't start without a good password, and the admin stays
     start_as("two@example.com", "the second password")
     start_as(admin_email, admin_password)
     admin = signed_in_admin()
-    expect is_refused(email, password)
+    expect is_refused(email, password, blamed: "ADMIN_PASSWORD")
 
     start_as(admin_email, password)
     expect admin.get("/machines").status() == 200
     expect scenes.log_in(admin_email, admin_password).status() == 200
     expect scenes.log_in("two@example.com", "the second password").status() == 403
+  })
+}
+
+test "an address that only differs in case is the same admin's" {
+  with_server(() => {
+    start_as("one@example.com", "the first password")
+    admin = as_user("one").with_login(scenes.log_in("one@example.com", "the first password"))
+    start_as("ONE@EXAMPLE.COM", "the second password")
+    expect admin.get("/machines").status() == 200
+    expect scenes.log_in("one@example.com", "the first password").status() == 200
+    expect scenes.log_in("one@example.com", "the second password").status() == 401
+  })
+}
+
+test "an address may have 64 bytes and no slash, or else the admin stays" {
+  longest = "{"a".repeat(52)}@example.com"
+  with_server(() => {
+    start_as(longest, admin_password)
+    admin = as_user("admin").with_login(scenes.log_in(longest, admin_password))
+    expect is_refused("a{longest}", admin_password, blamed: "ADMIN_EMAIL")
+    expect is_refused("ops/backup@example.com", admin_password, blamed: "ADMIN_EMAIL")
+    start_as(longest, admin_password)
+    expect admin.get("/machines").status() == 200
   })
 }
 
@@ -125,7 +150,10 @@ fn compare_with_model(steps: [Step]) {
             ended.append(replace(edit sessions, []))
           }
 
-          if person != admin { expect is_refused(person.email(), password) }
+          if person != admin {
+            expect is_refused(person.email(), password, blamed: "ADMIN_PASSWORD")
+          }
+
           start_as(admin.email(), password)
         }
         :change_password(wanted) => {

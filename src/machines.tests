@@ -54,3 +54,20 @@ test "a new policy replaces that machine's, and no other's" {
     expect listed.json_at("items.1.policy") == json.encode(two_days())
   })
 }
+
+test "machines are listed in order of id, 100 to a page" {
+  set_time_limit(120s)
+  with_server(() => {
+    admin = signed_in_admin()
+
+    // The names count down, so that their order isn't that of the ids.
+    ids = List.filled_by(101, at => post_machine(admin, "db{200 - at}").int_at("id")).sorted()
+    first = admin.get("/machines")
+    expect first.int_at("items.size") == 100
+    expect List.filled_by(100, at => first.int_at("items.{at}.id")) == ids[..100]
+
+    last = admin.get("/machines?after={first.text_at("next").percent_encode()}")
+    expect last.int_at("items.size") == 1 and last.int_at("items.0.id") == ids[100]
+    expect not last.body.contains(`"next"`)
+  })
+}

@@ -1,7 +1,7 @@
 import json
 import server/scenarios { Reply }
 import ./reports { Report }
-import ./scenes { enroll, signed_in_admin, taken, with_server }
+import ./scenes { TestMachine, enroll, one_day, signed_in_admin, taken, with_server }
 
 with scenarios
 
@@ -65,6 +65,29 @@ test "a report that's too long or malformed gets a code, and changes nothing" {
     // Other refusals stay as they were.
     expect refusal_in(scenarios.anonymous().post("/reports", `{`)) == "401 "
     expect refusal_in(db1.agent.post("/holds", `{`)) == "400 "
+  })
+}
+
+// Has the agent post with exactly these other headers. A TestClient would leave out an empty one,
+// and can't send one that's wrong.
+fn post_raw(machine: TestMachine, path: Str, headers: [Text], body: Str = "") -> Reply {
+  signed_in = machine.agent.headers.map(((name, value)) => "{name}: {value}")
+  head = (signed_in + headers).join("\r\n")
+  request = "POST {path} HTTP/1.1\r\nhost: 127.0.0.1\r\n{head}\r\n\r\n{body}"
+  var received = List<u8>()
+  scenarios.exchange(scenarios.port, request, 5_000, 0, edit received)
+}
+
+test "a report with an empty Idempotency-Key, or of over 16 MiB, changes nothing" {
+  with_server(() => {
+    admin = signed_in_admin()
+    db1 = enroll(admin, "db1", one_day())
+    body = json.encode(Report { snapshots: [taken("a", "2027-01-01T02:00:00Z")] })
+    keyless = post_raw(db1, "/reports", ["idempotency-key:", "content-length: {body.size}"], body)
+    expect refusal_in(keyless) == "400 odd_key idempotency-key"
+    expect refusal_in(post_raw(db1, "/reports", ["content-length: 16777217"])) == "413 "
+    expect db1.kept() == [] and db1.to_delete() == ""
+    expect not admin.get("/machines/{db1.id}").contains("last_report_at")
   })
 }
 

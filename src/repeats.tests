@@ -65,6 +65,45 @@ test "a hold that's sent again with its key isn't said to stand once it has expi
   })
 }
 
+test "a hold that's sent again after its expiry gets 409, though retiring its machine kept it" {
+  with_server(() => {
+    admin = signed_in_admin()
+    db1 = enroll(admin, "db1", one_day())
+    _ = db1.report([taken("a", "2027-01-01T02:00:00Z"), taken("b", "2027-01-02T02:00:00Z")])
+    (keyed, body) = (admin.with_header("idempotency-key", "h1"), lasting(5s, on_name("a")))
+    first = keyed.post(db1.holds_path(), body)
+    expect first.status() == 201 and admin.post("/machines/{db1.id}/retire", "").status() == 204
+    again = keyed.post(db1.holds_path(), body)
+    expect again.status() == 201 and again.body == first.body
+
+    scenarios.wait(6s)
+    late = keyed.post(db1.holds_path(), body)
+    expect late.status() == 409 and late.text_at("code") == "already_done"
+    expect db1.hold_ids(admin) == [first.int_at("id")]
+    plan = admin.get("/machines/{db1.id}/plan")
+    expect plan.text_at("keep.1.name") == "a"
+    expect plan.int_at("keep.1.reasons.held") == first.int_at("id")
+  })
+}
+
+test "a hold whose answer was over 1 MiB gets 409 when it's sent again, and is placed once" {
+  set_time_limit(120s)
+  with_server(() => {
+    admin = signed_in_admin()
+    db1 = enroll(admin, "db1", one_day())
+    _ = db1.report([taken("b", "2027-01-02T02:00:00Z")])
+    _ = db1.report(List.filled_by(5_000, at => taken(at.zero_pad(255), "2027-01-01T02:00:00Z")))
+    body = on_span("2027-01-01T00:00:00Z")
+    first = db1.send("h1", "/holds", body)
+    expect first.status() == 201 and first.int_at("covers") == 5_001
+    expect first.int_at("rescued.size") == 5_000
+
+    again = db1.send("h1", "/holds", body)
+    expect again.status() == 409 and again.text_at("code") == "already_done"
+    expect db1.hold_ids(admin) == [first.int_at("id")]
+  })
+}
+
 test "a hold that was answered stands, and one that's sent again is placed once, whatever fails" {
   set_time_limit(5m)
   with_example((admin, db1) => {

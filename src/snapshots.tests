@@ -2,7 +2,7 @@ import tasks
 import server/scenarios { day, kill, move_clock, start }
 import server/test_db
 import ./reports { Taken }
-import ./scenes { enroll, signed_in_admin, taken, two_days, with_server }
+import ./scenes { enroll, one_day, signed_in_admin, taken, two_days, with_server }
 
 with scenarios
 
@@ -113,6 +113,19 @@ test "a snapshot from the future can't push out the real ones" {
     db1 = enroll(signed_in_admin(), "db1")
     expect db1.report([taken("fast", "2027-03-01T10:05:00Z")]).text_at("code") == "bad_time"
     expect db1.report([taken("fast", "2027-03-01T09:55:00Z")]).status() == 204
+  })
+}
+
+test "a snapshot from the start of 1970 goes on the list, and an earlier one is refused" {
+  with_server(() => {
+    db1 = enroll(signed_in_admin(), "db1", one_day())
+    _ = db1.report([taken("b", "2027-01-02T02:00:00Z")])
+    expect db1.report([taken("new", "1970-01-01T00:00:00Z")]).status() == 204
+    expect db1.kept() == ["b"] and db1.to_delete() == "new"
+
+    refused = db1.report([taken("earlier", "1969-12-31T23:59:59.999999Z")])
+    expect refused.status() == 400 and refused.text_at("code") == "bad_time"
+    expect refused.text_at("field") == "snapshots[0]"
   })
 }
 
