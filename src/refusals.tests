@@ -91,6 +91,58 @@ test "a report with an empty Idempotency-Key, or of over 16 MiB, changes nothing
   })
 }
 
+test "a report whose HTTP is broken is malformed, and no other request is" {
+  header = each("no colon", "content-length: many")
+  with_server(() => {
+    db1 = enroll(signed_in_admin(), "db1")
+    expect post_raw(db1, "/reports", [header]).body.trim()
+      == `{"error":"the request can't be read","code":"malformed"}`
+    expect post_raw(db1, "/holds", [header]).body.trim() == `{"error":"the request can't be read"}`
+  })
+}
+
+test "a refusal says what's wrong in words too" {
+  with_server(() => {
+    db1 = enroll(signed_in_admin(), "db1")
+    expect db1.agent.post("/reports", `{"deleted":null}`).body.trim()
+      == `{"error":"deleted: is null","code":"malformed","field":"deleted"}`
+    expect db1.agent.post("/reports", "\{\"deleted\":{names(10_001)}}").text_at("error")
+      == "deleted: A list may have 10,000 entries, so split the report."
+  })
+}
+
+test "a report with several faults gets the code of the one that's looked for first" {
+  set_time_limit(120s)
+  with_server(() => {
+    db1 = enroll(signed_in_admin(), "db1")
+    _ = db1.send("used", "/reports", json.encode(Report {
+      snapshots: [taken("a", "2027-01-01T02:00:00Z"), taken("b", "2027-01-02T02:00:00Z", "a")],
+    }))
+
+    odd = post_raw(db1, "/reports", ["idempotency-key:", "content-length: 7"], `{"x":1}`)
+    expect odd.text_at("code") == "odd_key"
+
+    too_long = "\"deleted\":{names(10_001)}"
+    unreadable: List<(Text, Text)> = [
+      ("\{{too_long},\"x\":1}", "unknown_name"),
+      ("\{\"snapshots\":1,\"x\":1,{too_long}}", "too_many_entries"),
+      (`{"snapshots":1,"x":1}`, "malformed"),
+      (`{"deleted":["a"]}`, "key_reused"),
+    ]
+
+    for (body, code) in unreadable {
+      expect db1.send("used", "/reports", body).text_at("code") == code
+    }
+
+    early = "1969-01-01T00:00:00Z"
+    expect db1.report([taken("b", early)], ["b"]).text_at("code") == "taken_and_deleted"
+    expect db1.report([taken("b", early)]).text_at("code") == "name_taken"
+    expect db1.report([taken("c", early, "x")]).text_at("code") == "bad_time"
+    newest_first = [taken("b", "2027-01-04T02:00:00Z"), taken("c", "2027-01-03T02:00:00Z", "x")]
+    expect refusal_in(db1.report(copy newest_first, ["a"])) == "409 unknown_base snapshots[1]"
+  })
+}
+
 // A report that uses every field, and the parts of it that a test may spoil.
 const whole_report: Str =
   `{"snapshots":[{"name":"b","taken_at":"2027-01-02T02:00:00Z","base":"a"}],"deleted":["c"]}`
