@@ -2,7 +2,6 @@
 import error
 import format { Flat }
 import json { Json }
-import sql { Row }
 import time
 import server/db { Tx }
 import server/http { Created }
@@ -10,19 +9,18 @@ import server/row
 import server/row_ids { Id }
 import server/verbs { Verbs }
 import ./access { Admin, Agent, Holder, Holds, Machines, OneMachine }
-import ./alerts { HoldLoss, Loss }
-import ./coverage { Hold, Scope }
+import ./coverage { Scope }
 import ./expiry
-import ./history { History, Snapshot }
+import ./history { History }
 import ./machines
 import ./names { Name }
+import ./records { SavedHold }
 import ./retention
-import ./snapshots
 
 const max_per_holder = 100
 
 pub fn add_routes(edit router: http.Router<Text>) {
-  router.with(snapshots.room_for_full_machine, slow => {
+  router.with(records.room_for_full_machine, slow => {
     slow.change("POST /machines/:id/holds", place_as_admin)
     slow.read("GET /machines/:id/holds", list_as_admin)
     slow.change("DELETE /machines/:id/holds/:hold", release_as_admin)
@@ -50,14 +48,6 @@ data NewHold is Json {
   where (snapshot is none) != (taken_from is none), "must have either snapshot or taken_from",
     if taken_before is some(end) { taken_from is some(start) and start < end } else { true },
     "may only have a taken_before that's later than taken_from"
-
-data SavedHold is Row {
-  hold: Hold,
-  reason: Text,
-  placed_by: Holder,
-  placed_at: Moment,
-  expires_at: Moment?,
-}
 
 data ShownHold is Json {
   id: Id<Holds>,
@@ -131,12 +121,12 @@ fn place(edit tx: Tx, machine: OneMachine, holder: Holder, new: NewHold) -> Plac
     fail error.conflict("There are too many holds, so release one first.", code: "too_many_holds")
   }
 
-  known = snapshots.read_history(edit tx, machine)
+  known = records.read_history(edit tx, machine)
   scope = new.scope_in(known)
     else fail error.conflict("No snapshot on record has that name.", code: "unknown_snapshot")
 
-  policy = snapshots.read_policy(edit tx, machine)
-  standing = snapshots.read_holds(edit tx, machine)
+  policy = records.read_policy(edit tx, machine)
+  standing = records.read_holds(edit tx, machine)
   saved = row.required(tx.execute_one<SavedHold>("""
     insert into {rows.under_parent(machine.id)}
       (placed_by, placed_at, expires_at, reason, snapshot, taken_from, taken_before)
@@ -146,7 +136,7 @@ fn place(edit tx: Tx, machine: OneMachine, holder: Holder, new: NewHold) -> Plac
     """))
 
   Placed {
-    hold: Flat(saved.shown(known)),
+    hold: Flat(show(saved, known)),
     rescued: retention.rescued_by(saved.hold, known, policy, standing),
   }
 }
@@ -155,10 +145,10 @@ fn list(machine: OneMachine, holder: Holder) -> Listed {
   (saved, known) = db.snapshot(tx => {
     _ = error.found(tx.one<Int>("select id from {machine.row()}"))
     rows = tx.all<SavedHold>("select * from {machine.holds(holder)} order by id")
-    (rows, snapshots.read_history(edit tx, machine))
+    (rows, records.read_history(edit tx, machine))
   })
 
-  Listed { holds: saved.map(hold => hold.shown(known)) }
+  Listed { holds: saved.map(hold => show(hold, known)) }
 }
 
 fn release(edit tx: Tx, machine: OneMachine, holder: Holder, hold: Id<Holds>) {
@@ -191,78 +181,17 @@ fn NewHold.scope_in(self, known: History) -> Scope? {
   Scope { snapshot: @snapshot, taken_from: try taken_from, taken_before: @taken_before }
 }
 
-fn SavedHold.shown(self, known: History) -> ShownHold {
-  scope = @hold.scope
+fn show(saved: SavedHold, known: History) -> ShownHold {
+  scope = saved.hold.scope
   ShownHold {
-    id: Id<Holds>(@hold.id),
-    reason: @reason,
+    id: Id<Holds>(saved.hold.id),
+    reason: saved.reason,
     snapshot: scope.snapshot,
     taken_from: if scope.snapshot is none { some(scope.taken_from) } else { none },
     taken_before: scope.taken_before,
-    by: @placed_by,
-    placed_at: @placed_at,
-    expires_at: @expires_at,
+    by: saved.placed_by,
+    placed_at: saved.placed_at,
+    expires_at: saved.expires_at,
     covers: known.snapshots.count(taken => scope.covers(taken)),
   }
-}
-
-// ## Losing a held snapshot
-
-// `known` is what was on record before the report. The mail is queued in the report's transaction,
-// so a crash can't lose or repeat it.
-pub fn note_deletions(edit tx: Tx, machine: OneMachine, known: History, deleted: [Name]) {
-  // One mail is queued if any hold lost a snapshot, and otherwise none.
-  claim alerts.add_loss.calls.size <= 1
-  claim before alerts.add_loss(_, loss) {
-    not loss.holds.is_empty()
-      and any Tx.all<SavedHold>(_, _) returned rows {
-        loss.holds == losses(rows, known.snapshots, deleted)
-      }
-  }
-
-  claim if succeeds and not deleted.is_empty() {
-    any Tx.all<SavedHold>(_, _) returned rows {
-      losses(rows, known.snapshots, deleted).is_empty() or alerts.add_loss returned _
-    }
-  }
-
-  if deleted.is_empty() { return }
-  standing = tx.all<SavedHold>("select * from {machine.all_holds()} order by id")
-  holds = losses(standing, known.snapshots, deleted)
-  if holds.is_empty() { return }
-  name = row.required(tx.one<Text>("select name from {machine.row()}"))
-  alerts.add_loss(edit tx, Loss { machine_id: machine.id.value, name, holds })
-}
-
-spec fn count_lost(hold: Hold, known: [Snapshot], deleted: [Text]) -> Int {
-  known.count(taken => deleted.has(taken.name) and hold.scope.covers(taken))
-}
-
-fn losses(standing: [SavedHold], known: [Snapshot], deleted: [Name]) -> List<HoldLoss> {
-  // Each hold that lost snapshots is listed with its reason and their number, and no other is.
-  claim every saved in standing {
-    count_lost(saved.hold, known, deleted) == 0 or result.any(loss => {
-      loss.id == saved.hold.id
-        and loss.reason == saved.reason
-        and loss.count == count_lost(saved.hold, known, deleted)
-    })
-  }
-
-  claim every loss in result {
-    loss.count > 0 and any saved in standing {
-      loss.id == saved.hold.id and loss.count == count_lost(saved.hold, known, deleted)
-    }
-  }
-
-  if standing.is_empty() { return [] }
-  names = Set<Text>.of(deleted)
-  gone = known.filter(taken => names.has(taken.name))
-  standing.filter_map(saved => {
-    count = gone.count(taken => saved.hold.scope.covers(taken))
-    if count > 0 {
-      some(HoldLoss { id: saved.hold.id, reason: saved.reason, count })
-    } else {
-      none
-    }
-  })
 }

@@ -14,12 +14,14 @@ import server/session_sql
 import server/tables
 import ./access { OneMachine }
 import ./admin
+import ./agent_keys
 import ./alerts { Mailer }
 import ./database
 import ./expiry
 import ./holds
+import ./losses
 import ./machines
-import ./agent_keys
+import ./records
 import ./refusals
 import ./silence
 import ./snapshots
@@ -78,7 +80,7 @@ claim before OneMachine.holds_in_reach(machine, caller) inside http.run_route {
 }
 
 claim before OneMachine.all_holds(machine) inside http.run_route { may_reach(machine) }
-claim never uses OneMachine.all_holds except [snapshots.read_holds, holds.note_deletions]
+claim never uses OneMachine.all_holds except [records.read_holds, losses.note_deletions]
 
 // A machine's holds only change once it's locked, and has been found to be in use or to have a key.
 spec fn is_locked(machine: OneMachine) -> Bool {

@@ -1,5 +1,4 @@
-// The routes for a machine's snapshots.
-import error
+// The routes by which an agent reports its snapshots, and it or the admin asks for their plan.
 import sql { Row }
 import server/db { Tx }
 import server/http
@@ -8,20 +7,18 @@ import server/verbs { Verbs }
 import ./access { Admin, Agent, Machines, OneMachine }
 import ./coverage { Hold }
 import ./expiry
-import ./history { History, Snapshot }
-import ./holds
+import ./history { Snapshot }
+import ./losses
 import ./names { Name }
 import ./policy { Policy }
+import ./records { read_history, read_holds, read_policy }
 import ./refusals
 import ./reports { Report }
 import ./retention { Plan }
 import ./silence
 
-// This has room for the largest report too.
-pub const room_for_full_machine: http.Options = http.Options { cpu: 10s, memory: 512 << 20 }
-
 pub fn add_routes(edit router: http.Router<Text>) {
-  router.with(room_for_full_machine, slow => {
+  router.with(records.room_for_full_machine, slow => {
     slow.read("GET /machines/:id/plan", show_any_plan)
     slow.with(http.Options { caller_kinds: ["device"], max_body: 16 << 20 }, agents => {
       agents.with_errors(
@@ -57,13 +54,13 @@ fn save_report(agent: Agent, edit tx: Tx, report: Report) {
   claim if succeeds { save_changes returned _ and silence.note_report called }
 
   // What the holds lost is worked out from the same record and the same deletions.
-  claim if succeeds { holds.note_deletions returned _ }
-  claim before holds.note_deletions(_, _, known, deleted) {
+  claim if succeeds { losses.note_deletions returned _ }
+  claim before losses.note_deletions(_, _, known, deleted) {
     deleted == report.deleted and any read_history(_, _) returned on_record { on_record == known }
   }
 
   // A hold that has expired loses nothing, and isn't in the next plan.
-  claim before holds.note_deletions(_, machine, _, _) {
+  claim before losses.note_deletions(_, machine, _, _) {
     any expiry.drop_expired_holds(_, cleared) returned _ { cleared.id == machine.id }
   }
 
@@ -72,7 +69,7 @@ fn save_report(agent: Agent, edit tx: Tx, report: Report) {
   known = read_history(edit tx, machine)
   added = report.check(known, Clock.now()) catch refusal { fail refusals.explain(refusal) }
   save_changes(edit tx, machine, added, report.deleted)
-  holds.note_deletions(edit tx, machine, known, report.deleted)
+  losses.note_deletions(edit tx, machine, known, report.deleted)
   silence.note_report(edit tx, machine)
 }
 
@@ -121,26 +118,4 @@ fn read_plan(machine: OneMachine) -> Plan {
   })
 
   retention.plan(known, current, in_force)
-}
-
-pub fn read_policy(edit tx: Tx, machine: OneMachine) -> Policy {
-  error.found(tx.one<Policy>("select * from {machine.row()}"))
-}
-
-// The earliest placed comes first.
-pub fn read_holds(edit tx: Tx, machine: OneMachine) -> List<Hold> {
-  tx.all<Hold>(
-    "select id, snapshot, taken_from, taken_before from {machine.all_holds()} order by id"
-  )
-}
-
-pub fn read_history(edit tx: Tx, machine: OneMachine) -> History {
-  claim if succeeds {
-    any Tx.all<Snapshot>(_, _) returned rows { is_permutation(result.snapshots, rows) }
-  }
-
-  // The index snapshot_by_machine is only used with this condition.
-  saved = tx.all<Snapshot>("select * from {machine.snapshots()} where id > 0 order by id")
-  History.from_saved(saved)
-    else panic("a base is saved first, and isn't newer than what builds on it")
 }
