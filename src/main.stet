@@ -153,7 +153,7 @@ fn main() {
   cores.each(config.core_count(port), _ => {
     mailer = Mailer.from_settings()  // Each core needs its own.
     with Db = opened, session.Sessions = session_sql.in_db() {
-      http.serve(host, port, http_config, access.sign_in, refusals.reply, router => {
+      http.serve(host, port, http_config, access.sign_in, refusals.on_server_failure, router => {
         add_routes(edit router, mailer)
       })
     }

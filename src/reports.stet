@@ -2,8 +2,8 @@
 import json { Json }
 import ./history { History, Snapshot, is_sound }
 import ./names { Name }
+import ./refusals { Problem, Refusal, max_per_list }
 
-pub const max_per_report = 10_000
 pub const max_per_machine = 100_000
 
 // Snapshots from the future would fill the latest buckets, and the real ones would be deleted.
@@ -11,25 +11,11 @@ const max_clock_error = 1h
 
 pub data Taken { name: Name, taken_at: Moment, base: Name? }
 
+// A body that doesn't fit never reaches `check`. refusals.stet says what its agent is told.
 pub data Report { snapshots: List<Taken> = [], deleted: List<Name> = [] }
-  where snapshots.size <= max_per_report and deleted.size <= max_per_report,
-    "may list 10,000 snapshots and 10,000 deletions"
+  where snapshots.size <= max_per_list and deleted.size <= max_per_list
 
 pub Report is Json
-
-pub table Problem    | status: u16 | explanation: Literal {
-  too_many_entries   | 400         | "A list may have 10,000 entries, so split the report."
-  bad_time           | 400         | "That's before 1970, or over an hour from now."
-  taken_and_deleted  | 400         | "The report lists that snapshot as both taken and deleted."
-  name_taken         | 409         | "A snapshot with another time or base has that name."
-  unknown_base       | 409         | "A base has to be on record, or be an older snapshot in the same report."
-  older_than_base    | 409         | "An incremental can't be older than its base."
-  still_needed       | 409         | "An incremental that hasn't been deleted builds on that snapshot."
-  too_many_snapshots | 409         | "The machine has too many snapshots, so delete some first."
-}
-
-// `field` is the part of the report that's at fault, such as snapshots[2].
-pub data Refusal { problem: Problem, field: Text }
 
 fn Taken.snapshot(self) -> Snapshot {
   // The claims below use this too, so a slip here wouldn't show in them.

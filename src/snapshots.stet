@@ -21,10 +21,10 @@ pub fn add_routes(edit router: http.Router<Text>) {
   router.with(records.room_for_full_machine, slow => {
     slow.read("GET /machines/:id/plan", show_any_plan)
     slow.with(http.Options { caller_kinds: ["device"], max_body: 16 << 20 }, agents => {
-      agents.with_errors(
-        refusals.name_long_list,
-        group => group.change("POST /reports", save_report),
-      )
+      agents.with_errors(refusals.on_route_failure, group => {
+        group.change("POST /reports", save_report)
+      })
+
       agents.read("GET /plan", show_own_plan)
     })
   })
@@ -67,7 +67,7 @@ fn save_report(agent: Agent, edit tx: Tx, report: Report) {
   machine = access.lock_own_machine(edit tx, agent)
   expiry.drop_expired_holds(edit tx, machine)
   known = read_history(edit tx, machine)
-  added = report.check(known, Clock.now()) catch refusal { fail refusals.explain(refusal) }
+  added = report.check(known, Clock.now()) catch refusal { fail refusal.to_error() }
   save_changes(edit tx, machine, added, report.deleted)
   losses.note_deletions(edit tx, machine, known, report.deleted)
   silence.note_report(edit tx, machine)
