@@ -78,23 +78,6 @@ Snapshots is tables.Shared {
   fixed = ["machine_id"]
 }
 
-pub type Holds {}
-
-// `shown_if` keeps a reply from being repeated once its hold has expired. It can't read the
-// machine's row, so the functions below include what it hides, and choose for themselves.
-Holds is tables.OfParent {
-  Parent = Machines
-  name = "hold"
-  parent_column = "machine_id"
-  fixed = ["machine_id"]
-  shown_if = "(expires_at is null or expires_at > clock_timestamp())"
-}
-
-pub Holds is row_ids.Table {
-  Key = Int
-  fn column() -> row_ids.Column { Holds.whole(Machines.whole()).ids_in("id") }
-}
-
 pub fn machines_for(_: Admin) -> sql.Writable<Machines, sql.Everyone> { Machines.rows() }
 
 pub fn OneMachine.row(self) -> sql.Writable<Machines, sql.Everyone> {
@@ -110,40 +93,66 @@ pub fn OneMachine.writable_snapshots(self) -> sql.Writable<Snapshots, sql.Everyo
   Snapshots.rows().restrict_to("machine_id = {@id}")
 }
 
-// An agent's plan depends on the admin's holds too, but it mustn't be shown their reasons. These
-// include the holds that have expired since the machine last changed, as expiry.stet explains.
-pub fn OneMachine.all_holds(self) -> sql.Rows<Holds> {
+pub fn alert_times() -> jobs_sql.Times<Machines, tables.Nobody> {
+  jobs_sql.times(Machines.whole(), "alert_at", key: "id")
+}
+
+// ## Holds
+// Each of a machine's holds either stands or has expired. Its plan goes by both kinds, until
+// expiry.stet drops those that have expired.
+
+pub type Holds {}
+
+// `shown_if` only decides whether a reply about a hold may be repeated, so the functions below
+// include what it hides. It's `hold_stands` without the retirement, since it can't read the
+// machine's row.
+Holds is tables.OfParent {
+  Parent = Machines
+  name = "hold"
+  parent_column = "machine_id"
+  fixed = ["machine_id"]
+  shown_if = "(expires_at is null or expires_at > clock_timestamp())"
+}
+
+pub Holds is row_ids.Table {
+  Key = Int
+  fn column() -> row_ids.Column { Holds.whole(Machines.whole()).ids_in("id") }
+}
+
+// This says what "expired" means. Time stops for a machine's holds when it's retired.
+fn OneMachine.hold_stands(self) -> sql.Where<Holds> {
+  """
+    (expires_at is null
+      or expires_at > coalesce((select retired_at from {@row()}), clock_timestamp()))
+    """
+}
+
+// These include the expired holds that haven't been dropped yet. An agent's plan depends on the
+// admin's holds too, but it mustn't be shown their reasons.
+pub fn OneMachine.holds_in_plan(self) -> sql.Rows<Holds> {
   Holds.under(@row().as_parents(), hidden: :included).readable()
 }
 
-// These are both the admin's and the agent's. The machine has to be locked, and in use.
+// These are both the admin's and the agent's. The machine has to be locked.
 pub fn OneMachine.expired_holds(self) -> sql.Writable<Holds, sql.Children> {
-  Holds.under(@row().as_parents(), hidden: :included)
-    .writable()
-    .where("expires_at <= clock_timestamp()")
+  Holds.under(@row().as_parents(), hidden: :included).writable().where("not ({@hold_stands()})")
 }
 
-pub fn OneMachine.holds(self, caller: Holder) -> sql.Rows<Holds> {
-  @holds_in_reach(caller).read_only()
+pub fn OneMachine.standing_holds(self, caller: Holder) -> sql.Rows<Holds> {
+  @standing_holds_in_reach(caller).read_only()
 }
 
-pub fn OneMachine.writable_holds(self, caller: Holder) -> sql.Writable<Holds, sql.Children> {
-  @holds_in_reach(caller)
+pub fn OneMachine.writable_standing_holds(
+  self,
+  caller: Holder,
+) -> sql.Writable<Holds, sql.Children> {
+  @standing_holds_in_reach(caller)
 }
 
-// These are the holds that stand. Time stops for them when their machine is retired.
-fn OneMachine.holds_in_reach(self, caller: Holder) -> sql.Writable<Holds, sql.Children> {
-  standing = Holds.under(@row().as_parents(), hidden: :included).writable().where("""
-    (expires_at is null
-      or expires_at > coalesce((select retired_at from {@row()}), clock_timestamp()))
-    """)
-
+fn OneMachine.standing_holds_in_reach(self, caller: Holder) -> sql.Writable<Holds, sql.Children> {
+  standing = Holds.under(@row().as_parents(), hidden: :included).writable().where(@hold_stands())
   match caller {
     :admin => standing
     :agent => standing.restrict_to("placed_by = 'agent'")
   }
-}
-
-pub fn alert_times() -> jobs_sql.Times<Machines, tables.Nobody> {
-  jobs_sql.times(Machines.whole(), "alert_at", key: "id")
 }

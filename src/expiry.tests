@@ -251,11 +251,11 @@ fn is_found(edit tx: Tx, machine: OneMachine, left: Duration, is_plan: Bool) -> 
     """)
 
   if not is_plan {
-    return tx.one<Int>("select id from {machine.holds(:admin)}") is not none
+    return tx.one<Int>("select id from {machine.standing_holds(:admin)}") is not none
   }
 
   drop_expired_holds(edit tx, machine)
-  tx.one<Int>("select id from {machine.all_holds()}") is not none
+  tx.one<Int>("select id from {machine.holds_in_plan()}") is not none
 }
 
 test "a hold stands until the very microsecond that it expires" {

@@ -77,7 +77,7 @@ fn release_as_admin(admin: Admin, edit tx: Tx, id: Id<Machines>, hold: Id<Holds>
   machine = access.any_machine(admin, id)
 
   // An unknown hold gets 404, even if the machine is retired.
-  _ = error.found(tx.one<Int>("select id from {machine.holds(:admin)} where id = {hold}"))
+  _ = error.found(tx.one<Int>("select id from {machine.standing_holds(:admin)} where id = {hold}"))
   _ = machines.lock_active(edit tx, admin, id)
   release(edit tx, machine, :admin, hold)
 }
@@ -115,7 +115,7 @@ fn place(edit tx: Tx, machine: OneMachine, holder: Holder, new: NewHold) -> Plac
   }
 
   expiry.drop_expired_holds(edit tx, machine)
-  rows = machine.writable_holds(holder)
+  rows = machine.writable_standing_holds(holder)
   count = row.required(tx.one<Int>("select count(*) from {rows} where placed_by = {holder}"))
   if count >= max_per_holder {
     fail error.conflict("There are too many holds, so release one first.", code: "too_many_holds")
@@ -126,7 +126,7 @@ fn place(edit tx: Tx, machine: OneMachine, holder: Holder, new: NewHold) -> Plac
     else fail error.conflict("No snapshot on record has that name.", code: "unknown_snapshot")
 
   policy = records.read_policy(edit tx, machine)
-  standing = records.read_holds(edit tx, machine)
+  earlier = records.read_holds_in_plan(edit tx, machine)
   saved = row.required(tx.execute_one<SavedHold>("""
     insert into {rows.under_parent(machine.id)}
       (placed_by, placed_at, expires_at, reason, snapshot, taken_from, taken_before)
@@ -137,14 +137,14 @@ fn place(edit tx: Tx, machine: OneMachine, holder: Holder, new: NewHold) -> Plac
 
   Placed {
     hold: Flat(show(saved, known)),
-    rescued: retention.rescued_by(saved.hold, known, policy, standing),
+    rescued: retention.rescued_by(saved.hold, known, policy, earlier),
   }
 }
 
 fn list(machine: OneMachine, holder: Holder) -> Listed {
   (saved, known) = db.snapshot(tx => {
     _ = error.found(tx.one<Int>("select id from {machine.row()}"))
-    rows = tx.all<SavedHold>("select * from {machine.holds(holder)} order by id")
+    rows = tx.all<SavedHold>("select * from {machine.standing_holds(holder)} order by id")
     (rows, records.read_history(edit tx, machine))
   })
 
@@ -152,7 +152,7 @@ fn list(machine: OneMachine, holder: Holder) -> Listed {
 }
 
 fn release(edit tx: Tx, machine: OneMachine, holder: Holder, hold: Id<Holds>) {
-  tx.must_change("delete from {machine.writable_holds(holder)} where id = {hold}")
+  tx.must_change("delete from {machine.writable_standing_holds(holder)} where id = {hold}")
   expiry.drop_expired_holds(edit tx, machine)
 }
 

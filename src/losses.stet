@@ -8,8 +8,9 @@ import ./history { History, Snapshot }
 import ./names { Name }
 import ./records { SavedHold }
 
-// `known` is what was on record before the report. The mail is queued in the report's transaction,
-// so a crash can't lose or repeat it.
+// Call this once expired holds have been dropped, so that those in the plan all stand. `known` is
+// what was on record before the report. The mail is queued in the report's transaction, so a crash
+// can't lose or repeat it.
 pub fn note_deletions(edit tx: Tx, machine: OneMachine, known: History, deleted: [Name]) {
   // One mail is queued if any hold lost a snapshot, and otherwise none.
   claim alerts.add_loss.calls.size <= 1
@@ -27,7 +28,7 @@ pub fn note_deletions(edit tx: Tx, machine: OneMachine, known: History, deleted:
   }
 
   if deleted.is_empty() { return }
-  standing = tx.all<SavedHold>("select * from {machine.all_holds()} order by id")
+  standing = tx.all<SavedHold>("select * from {machine.holds_in_plan()} order by id")
   holds = losses(standing, known.snapshots, deleted)
   if holds.is_empty() { return }
   name = row.required(tx.one<Text>("select name from {machine.row()}"))

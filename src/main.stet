@@ -35,9 +35,9 @@ claim never uses tables.Shared.rows except [
 ]
 
 claim never uses tables.OfParent.under except [
-  OneMachine.all_holds,
+  OneMachine.holds_in_plan,
   OneMachine.expired_holds,
-  OneMachine.holds_in_reach,
+  OneMachine.standing_holds_in_reach,
 ]
 
 claim never uses tables.Shared.whole except [
@@ -75,12 +75,12 @@ claim never uses snapshots.save_changes except [snapshots.save_report]
 
 // Only the admin's requests reach the holds that the admin placed. Otherwise those are only read
 // for a plan, which leaves out their reasons, and for a mail to the admin, or dropped once expired.
-claim before OneMachine.holds_in_reach(machine, caller) inside http.run_route {
+claim before OneMachine.standing_holds_in_reach(machine, caller) inside http.run_route {
   may_reach(machine) and (caller is :agent or access.any_machine called)
 }
 
-claim before OneMachine.all_holds(machine) inside http.run_route { may_reach(machine) }
-claim never uses OneMachine.all_holds except [records.read_holds, losses.note_deletions]
+claim before OneMachine.holds_in_plan(machine) inside http.run_route { may_reach(machine) }
+claim never uses OneMachine.holds_in_plan except [records.read_holds_in_plan, losses.note_deletions]
 
 // A machine's holds only change once it's locked, and has been found to be in use or to have a key.
 spec fn is_locked(machine: OneMachine) -> Bool {
@@ -88,11 +88,15 @@ spec fn is_locked(machine: OneMachine) -> Bool {
     or any machines.lock_active(_, _, id) returned _ { id == machine.id }
 }
 
-claim before OneMachine.writable_holds(machine, _) inside db.change { is_locked(machine) }
+claim before OneMachine.writable_standing_holds(machine, _) inside db.change { is_locked(machine) }
 claim before OneMachine.expired_holds(machine) inside db.change { is_locked(machine) }
 
-claim never uses OneMachine.holds_in_reach except [OneMachine.holds, OneMachine.writable_holds]
-claim never uses OneMachine.writable_holds except [holds.place, holds.release]
+claim never uses OneMachine.standing_holds_in_reach except [
+  OneMachine.standing_holds,
+  OneMachine.writable_standing_holds,
+]
+
+claim never uses OneMachine.writable_standing_holds except [holds.place, holds.release]
 
 // Asking twice gives the same list, so only these may take an expired hold out of a plan.
 claim never uses OneMachine.expired_holds except [expiry.drop_expired_holds]

@@ -26,10 +26,10 @@ pub fn read_policy(edit tx: Tx, machine: OneMachine) -> Policy {
   error.found(tx.one<Policy>("select * from {machine.row()}"))
 }
 
-// The earliest placed comes first.
-pub fn read_holds(edit tx: Tx, machine: OneMachine) -> List<Hold> {
+// The earliest placed comes first. Some may have expired, unless those have just been dropped.
+pub fn read_holds_in_plan(edit tx: Tx, machine: OneMachine) -> List<Hold> {
   tx.all<Hold>(
-    "select id, snapshot, taken_from, taken_before from {machine.all_holds()} order by id"
+    "select id, snapshot, taken_from, taken_before from {machine.holds_in_plan()} order by id"
   )
 }
 

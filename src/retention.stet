@@ -253,12 +253,12 @@ pub fn plan(history: History, policy: Policy, holds: [Hold]) -> Plan uses nothin
 }
 
 // Returns the names that a new hold takes off the list to delete, newest first.
-pub fn rescued_by(new: Hold, history: History, policy: Policy, standing: [Hold]) -> List<Text> {
-  spec after = plan(history, policy, standing + [new])
-  claim result == plan(history, policy, standing).delete.filter(name => not after.delete.has(name))
+pub fn rescued_by(new: Hold, history: History, policy: Policy, earlier: [Hold]) -> List<Text> {
+  spec after = plan(history, policy, earlier + [new])
+  claim result == plan(history, policy, earlier).delete.filter(name => not after.delete.has(name))
 
-  listed = plan(history, policy, standing).delete
-  still_listed = Set.of(plan(history, policy, standing + [new]).delete)
+  listed = plan(history, policy, earlier).delete
+  still_listed = Set.of(plan(history, policy, earlier + [new]).delete)
   listed.filter(name => not still_listed.has(name))
 }
 

@@ -11,7 +11,7 @@ import ./history { Snapshot }
 import ./losses
 import ./names { Name }
 import ./policy { Policy }
-import ./records { read_history, read_holds, read_policy }
+import ./records { read_history, read_holds_in_plan, read_policy }
 import ./refusals
 import ./reports { Report }
 import ./retention { Plan }
@@ -107,15 +107,20 @@ fn read_plan(machine: OneMachine) -> Plan {
     any retention.plan(_, _, _) returned made { result == made }
   }
 
-  claim before retention.plan(snapshots, rules, standing) {
+  claim before retention.plan(snapshots, rules, holds) {
     (any read_history(_, _) returned on_record { on_record == snapshots })
       and (any Tx.one<Policy>(_, _) returned found { found == some(rules) })
-      and any Tx.all<Hold>(_, _) returned rows { rows == standing }
+      and any Tx.all<Hold>(_, _) returned rows { rows == holds }
   }
 
-  (current, known, in_force) = db.snapshot(tx => {
-    (read_policy(edit tx, machine), read_history(edit tx, machine), read_holds(edit tx, machine))
+  // Some of these holds may have expired, as expiry.stet explains.
+  (current, known, holds) = db.snapshot(tx => {
+    (
+      read_policy(edit tx, machine),
+      read_history(edit tx, machine),
+      read_holds_in_plan(edit tx, machine),
+    )
   })
 
-  retention.plan(known, current, in_force)
+  retention.plan(known, current, holds)
 }
