@@ -19,12 +19,23 @@ pub fn add_routes(edit router: http.Router<Text>) {
   })
 }
 
-// The database may drop a connection while the server starts. The transaction is safe to repeat.
+// The database may drop a connection while the server starts, and `hand_over` is safe to repeat.
+// It reads outside its transaction, which `db.transaction` doesn't allow, so the retries are here.
 pub fn set_up_account() {
   backoff.retry(() => db.transaction_no_retry(hand_over), is_transient, max_attempts: 10) catch e {
-    if e.status != 400 { fail e }
-    if e.client_code() == "bad_name" { fail settings.invalid("ADMIN_EMAIL", "it can't be a login") }
-    fail settings.invalid("ADMIN_PASSWORD", e.reason)
+    if setting_at_fault(e) is some(invalid) { fail invalid }
+    fail e
+  }
+}
+
+// The accounts library is written for requests, so it refuses bad input with a 400. The only input
+// here is the two settings, and it gives a bad address the code bad_name. Any other status is the
+// database's trouble, and no setting's.
+fn setting_at_fault(failure: error.Error) -> settings.Invalid? {
+  match (failure.status, failure.client_code()) {
+    (400, "bad_name") => settings.invalid("ADMIN_EMAIL", "it can't be a login")
+    (400, _) => settings.invalid("ADMIN_PASSWORD", failure.reason)
+    else => none
   }
 }
 
@@ -34,11 +45,11 @@ fn is_transient(failure: error.Error) -> Bool {
 
 // There's one admin at a time, so any other ADMIN_EMAIL counts as new, and shuts the last one out.
 fn hand_over(edit tx: Tx) {
-  // Copies that start at once take turns, and each reads the accounts once its turn has come.
-  _ = tx.execute_and_count(
-    "select pg_advisory_xact_lock(hashtextextended(current_schema() || 'admin', 0))"
-  )
+  // Copies that start at once take turns. `execute` would go on even if it didn't get the lock.
+  _ = tx.execute_and_count(database.named_lock("admin"))
 
+  // The library can only read accounts on a connection of its own, which main allows for. That's
+  // safe here: the last copy has committed, and this one has written nothing yet.
   address = Env.get("ADMIN_EMAIL") else ""
   (found, everyone) =
     db.outside_transaction(() => { (members_sql.any_by_name(address), members_sql.list().items) })
@@ -62,6 +73,7 @@ fn hand_over(edit tx: Tx) {
   }
 }
 
+// This fails with a 400, as the library does, for `setting_at_fault`.
 fn password_from_settings() -> members.PasswordHash {
   password = settings.secret("ADMIN_PASSWORD") else fail error.bad_request("it isn't set")
 

@@ -1,5 +1,6 @@
 // Each machine's agent signs in with a key of its own.
 import error
+import client/new_token { NewToken }
 import server/account
 import server/api_keys_sql
 import server/auth
@@ -31,26 +32,40 @@ fn replace_key(user: MaybeStaff<Text>, request: Request, id: Id<Machines>) -> Re
     password_grace,
   )
 
-  // Keys can't be listed inside the transaction. If another request makes one in between, this one
-  // may be refused, and then replaces that key instead.
+  // A try only loses to a request that has changed the key. So this ends once those that are
+  // racing it have each had their turn, or else at the request's time limit.
   loop {
-    last = current_key(id)
-    return idempotency_sql.write(
-      request,
-      caller,
-      tx => issue_key(edit tx, admin, caller, id, last),
-    ) catch failure {
-      if failure.status < 500 and current_key(id) != last { continue }
-      fail failure
-    }
+    if try_to_replace_key(request, admin, caller, id) is some(reply) { return reply }
   }
 }
+
+// Returns none if it lost a race with another request that changed the machine's key. That can
+// happen because the library can't list keys inside the transaction, so `last` may be out of date.
+fn try_to_replace_key(
+  request: Request,
+  admin: Admin,
+  caller: SignedIn<Text>,
+  id: Id<Machines>,
+) -> Response? {
+  last = current_key(id)
+  idempotency_sql.write(
+    request,
+    caller,
+    tx => issue_key(edit tx, admin, caller, id, last),
+  ) catch failure {
+    if is_refusal(failure) and current_key(id) != last { return none }
+    fail failure
+  }
+}
+
+// A refusal is rolled back. After a 5xx the key may have been saved, and be the very one that's
+// new.
+fn is_refusal(failure: error.Error) -> Bool { failure.status < 500 }
 
 fn current_key(id: Id<Machines>) -> Text? {
   api_keys_sql.list_device_keys("{id}").first_where(key => key.active)?.id
 }
 
-// The new key takes over the Idempotency-Keys of the one that it replaces, and revokes it.
 fn issue_key(
   edit tx: Tx,
   admin: Admin,
@@ -77,6 +92,17 @@ fn issue_key(
 
   machines.lock_keys(edit tx, admin, id)
   token = auth.new_prefixed_token("agent_")
+  add_key(edit tx, caller, id, token, last)
+
+  // Adding the key has locked the last one. A report locks its key and then its machine, so taking
+  // this lock any sooner could deadlock. An unknown or retired machine rolls the key back.
+  machines.lock_active(edit tx, admin, id)
+  http.json_with_token(201, "key", token)
+}
+
+// The new key revokes `last`, and takes over its Idempotency-Keys. This fails with a 4xx if the
+// machine has any other key.
+fn add_key(edit tx: Tx, caller: SignedIn<Text>, id: Id<Machines>, token: NewToken, last: Text?) {
   options = api_keys_sql.Options { sessions: accounts.sessions() }
   rights = api_keys_sql.device_key_rights("{id}")
   replaces = last.map(key => auth.Replaces { id: key })
@@ -90,6 +116,4 @@ fn issue_key(
     max_keys: 1,
     replaces: replaces,
   )
-  _ = machines.lock_active(edit tx, admin, id)
-  http.json_with_token(201, "key", token)
 }

@@ -1,4 +1,5 @@
-// The tables, and where the admin's account is kept.
+// The tables, where the admin's account is kept, and locks for what isn't one row.
+import sql
 import server/api_keys_sql
 import server/db
 import server/db_rules
@@ -8,6 +9,12 @@ import server/members_sql
 import server/session_sql
 
 pub const accounts: members_sql.Accounts = members_sql.Accounts {}
+
+// Returns a statement that waits for the lock with this name, and keeps it until its transaction
+// ends. Such locks belong to the whole database, so the schema's name keeps other apps' apart.
+pub fn named_lock(name: Str) -> sql.Statement {
+  "select pg_advisory_xact_lock(hashtextextended(current_schema() || {name}, 0))"
+}
 
 pub type Migrations {}
 

@@ -65,7 +65,7 @@ data Placed is Json { hold: Flat<ShownHold>, rescued: List<Text> }
 data Listed is Json { holds: List<ShownHold> }
 
 fn place_as_admin(admin: Admin, edit tx: Tx, id: Id<Machines>, new: NewHold) -> Created<Placed> {
-  _ = machines.lock_active(edit tx, admin, id)
+  machines.lock_active(edit tx, admin, id)
   Created(place(edit tx, access.any_machine(admin, id), :admin, new))
 }
 
@@ -78,7 +78,7 @@ fn release_as_admin(admin: Admin, edit tx: Tx, id: Id<Machines>, hold: Id<Holds>
 
   // An unknown hold gets 404, even if the machine is retired.
   _ = error.found(tx.one<Int>("select id from {machine.standing_holds(:admin)} where id = {hold}"))
-  _ = machines.lock_active(edit tx, admin, id)
+  machines.lock_active(edit tx, admin, id)
   release(edit tx, machine, :admin, hold)
 }
 

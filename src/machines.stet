@@ -9,6 +9,7 @@ import server/owned
 import server/row_ids { Id }
 import server/verbs { Verbs }
 import ./access { Admin, Machines }
+import ./database
 import ./expiry
 import ./names { Name }
 import ./policy { Policy }
@@ -91,11 +92,11 @@ fn retire(admin: Admin, edit tx: Tx, id: Id<Machines>) {
 // Call this before changing the machine's keys, and lock the machine after that. Until `tx` ends,
 // nobody else can change its keys, so none is added behind a revocation.
 pub fn lock_keys(edit tx: Tx, _: Admin, id: Id<Machines>) {
-  lock_name = "keys of machine {id}"
-  tx.execute("select pg_advisory_xact_lock(hashtextextended(current_schema() || {lock_name}, 0))")
+  tx.execute(database.named_lock("keys of machine {id}"))
 }
 
-pub fn lock_active(edit tx: Tx, admin: Admin, id: Id<Machines>) -> Machine {
+// Locks the machine until `tx` ends, and fails if it's unknown or retired.
+pub fn lock_active(edit tx: Tx, admin: Admin, id: Id<Machines>) -> ignorable Machine {
   claim if succeeds { result.retired_at is none }
   claim if succeeds {
     any Tx.find_for_update<Machine>(_, _, _) returned found { found == some(result) }
