@@ -45,7 +45,7 @@ fn add_machine(admin: Admin, edit tx: Tx, new: NewMachine) -> Created<Machine> {
     """)
     else fail error.conflict("Another machine has that name.", code: "name_taken")
 
-  silence.start_watching(edit tx, access.any_machine(admin, added.id))
+  silence.reset_deadline(edit tx, access.any_machine(admin, added.id))
   Created(added)
 }
 
@@ -59,7 +59,7 @@ fn show_machine(admin: Admin, edit tx: Tx, id: Id<Machines>) -> Machine {
 
 fn set_policy(admin: Admin, edit tx: Tx, id: Id<Machines>, wanted: Policy) -> Machine {
   machine = lock_active(edit tx, admin, id)
-  _ = silence.alert_if_overdue(edit tx, access.any_machine(admin, id))
+  _ = silence.read_clock_and_alert(edit tx, access.any_machine(admin, id))
   changed = Machine { ..copy machine, policy: wanted }
   tx.save(access.machines_for(admin), machine, changed)
   silence.note_new_policy(edit tx, access.any_machine(admin, id))
@@ -81,7 +81,7 @@ fn retire(admin: Admin, edit tx: Tx, id: Id<Machines>) {
   // Its holds stop expiring at `retired_at`. If that were from before a wait for the lock, one that
   // expired during the wait would come back.
   _ = error.found(tx.find_for_update<Machine>(access.machines_for(admin), id))
-  now = silence.alert_if_overdue(edit tx, access.any_machine(admin, id))
+  now = silence.read_clock_and_alert(edit tx, access.any_machine(admin, id))
   tx.must_change("""
     update {access.machines_for(admin)}
     set retired_at = coalesce(retired_at, {now}), alert_at = null

@@ -131,7 +131,7 @@ fn add_routes(edit router: http.Router<Text>, mailer: Mailer) {
   snapshots.add_routes(edit router)
   holds.add_routes(edit router)
   router.background(silence.watch)
-  router.background(() => mailer.send_alerts())
+  router.background(() => mailer.send_silences())
   router.background(() => mailer.send_losses())
   router.health("/healthz", () => true)
 }

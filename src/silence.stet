@@ -11,15 +11,16 @@ import ./alerts { Silence }
 const deadline: Sql =
   "coalesce(last_report_at, added_at) + max_silence_seconds * interval '1 second'"
 
-// For a new machine. Its silence counts from now, in case its agent never starts.
-pub fn start_watching(edit tx: Tx, machine: OneMachine) {
+// Sets the machine's deadline afresh, when it's added and after each report. Until its first
+// report, its silence counts from when it was added, in case its agent never starts.
+pub fn reset_deadline(edit tx: Tx, machine: OneMachine) {
   tx.must_change("update {machine.row()} set alert_at = {deadline}")
 }
 
 pub fn note_report(edit tx: Tx, machine: OneMachine) {
-  now = alert_if_overdue(edit tx, machine)
+  now = read_clock_and_alert(edit tx, machine)
   tx.must_change("update {machine.row()} set last_report_at = {now}")
-  start_watching(edit tx, machine)
+  reset_deadline(edit tx, machine)
 }
 
 // A silence that the admin has been told of is only watched again if the new policy allows it.
@@ -32,14 +33,16 @@ pub fn note_new_policy(edit tx: Tx, machine: OneMachine) {
 
 data Watch is Row { alert_at: Moment?, now: Moment }
 
-// A silence may end before `watch` has seen it. So once the machine is locked, call this before
-// saving a report or a policy, or retiring it. Returns the time at which that change takes effect.
-pub fn alert_if_overdue(edit tx: Tx, machine: OneMachine) -> Moment {
+// Returns the time now, and queues the mail for a silence that's overdue by then. A silence may end
+// before `watch` has seen it, so once the machine is locked, call this before saving a report or a
+// policy, or retiring it. A report and a retirement are dated by the result, so that no deadline
+// can pass in between.
+pub fn read_clock_and_alert(edit tx: Tx, machine: OneMachine) -> Moment {
   claim if succeeds {
     any Tx.one<Watch>(_, _) returned found {
       found is some(seen)
         and result == seen.now
-        and (seen.alert_at is some(due) and due < seen.now) == (alerts.add called)
+        and (seen.alert_at is some(due) and due < seen.now) == (alerts.add_silence called)
     }
   }
 
@@ -57,8 +60,8 @@ pub fn watch() {
 
 // The mail is queued in the transaction that clears the time, so a crash can't lose or repeat it.
 fn raise_alert(edit tx: Tx, machine: OneMachine) {
-  claim if succeeds { alerts.add returned _ }
-  claim before alerts.add(_, silence) {
+  claim if succeeds { alerts.add_silence returned _ }
+  claim before alerts.add_silence(_, silence) {
     any Tx.execute_one<Silence>(_, _) returned found { found == some(silence) }
   }
 
@@ -67,5 +70,5 @@ fn raise_alert(edit tx: Tx, machine: OneMachine) {
     returning id as machine_id, name, last_report_at, max_silence_seconds as allowed_seconds
     """)
 
-  alerts.add(edit tx, row.required(found))
+  alerts.add_silence(edit tx, row.required(found))
 }
