@@ -39,7 +39,7 @@ pub fn Report.check(
   claim if succeeds { @is_recorded_by(known.snapshots, result, now) }
   claim if succeeds { after_report(known.snapshots, result, @deleted).size <= room }
 
-  // A report is only refused if it breaks a rule in NOTES.md.
+  // A report is only refused for a fault that README.md lists.
   claim if @is_valid(known.snapshots, now)
       and spares_bases(known.snapshots, @deleted)
       and @has_room(known.snapshots, room) {
@@ -185,7 +185,7 @@ spec fn Report.comes_before(self, first: Int, second: Int) -> Bool {
     and (one.taken_at < other.taken_at or (one.taken_at == other.taken_at and first < second))
 }
 
-// The rules in NOTES.md for each snapshot that's reported.
+// No snapshot in the report has a fault that README.md lists.
 spec fn Report.is_valid(self, known: [Snapshot], now: Moment) -> Bool {
   every at, taken in @snapshots {
     not @deleted.has(taken.name)

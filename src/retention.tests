@@ -130,8 +130,8 @@ test "a hold is exact to the microsecond, and one on a name passes over others o
 }
 
 // ## A plain model
-// It's written from SPEC.md and NOTES.md, and names buckets by formatting a time, which the real
-// code doesn't.
+// It's written from SPEC.md, README.md and NOTES.md, and names buckets by formatting a time, which
+// the real code doesn't.
 
 fn model_holds_on(snapshot: Snapshot, holds: [Hold]) -> List<Int> {
   at = snapshot.taken_at.micros()
